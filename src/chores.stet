@@ -1,0 +1,41 @@
+// A kernel's periodic housekeeping, as the user describes it.
+import ./units { Length, NodeRange, Ticks }
+
+pub data Chore {
+  name: Text,
+  period: Length,
+  length: Length,
+  allowance: Ticks,          // how long after it falls due a run may start
+  phase: Ticks? = none,      // when it falls due by each node's clock, or none if that's random
+  nodes: NodeRange? = none,  // where it runs, or none for everywhere
+}
+
+pub fn Chore.runs_on(self, node: Int) -> Bool {
+  if @nodes is some(range) { range.has(node) } else { true }
+}
+
+// Returns a node whose chores take all of its time, so that a job would never finish there.
+pub fn overloaded_node(chores: [Chore]) -> Int? {
+  // The load only rises where some chore's range begins.
+  for chore in chores {
+    node = Int(chore.nodes?.first else 0)
+    if is_overloaded(chores, node) { return node }
+  }
+
+  none
+}
+
+// Each share is rounded up to a multiple of 2^-64, so that three thirds count as a full load.
+fn is_overloaded(chores: [Chore], node: Int) -> Bool {
+  full_load = i128(1 << 32) * (1 << 32)
+  var load = i128(0)
+  for chore in chores {
+    if chore.runs_on(node) {
+      load += (full_load * chore.length + chore.period - 1) / chore.period
+    }
+
+    if load >= full_load { return true }
+  }
+
+  false
+}

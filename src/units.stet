@@ -1,0 +1,21 @@
+// The numbers that every module shares. Their limits come from how they're stored.
+
+// A sum of a few times still fits in 64 bits.
+pub const max_ticks = 1_000_000_000_000_000_000
+
+// A node's number fits in 32 bits.
+pub const max_nodes = 1 << 32
+
+pub type Ticks = Int where 0 <= it <= max_ticks
+pub type Length = Int where 1 <= it <= max_ticks
+
+// How far a node's clock is ahead of the true time, or behind it if this is negative.
+pub type ClockError = Int where -max_ticks <= it <= max_ticks
+
+pub type NodeCount = Int where 1 <= it <= max_nodes
+
+pub data NodeRange { first: u32, last: u32 } where first <= last
+
+pub fn NodeRange.all(nodes: NodeCount) -> NodeRange { NodeRange { first: 0, last: u32(nodes - 1) } }
+
+pub fn NodeRange.has(self, node: Int) -> Bool { @first <= node <= @last }
