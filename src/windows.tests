@@ -1,0 +1,29 @@
+fn chore(period: Length, length: Length, allowance: Ticks) -> Chore {
+  Chore { name: "chore", period, length, allowance }
+}
+
+test place {
+  chore(100, 5, 9), 10, 0   => :gathered(Slot { stride: 10, offset: 0 })
+  chore(100, 5, 8), 10, 0   => :own(:short_allowance)
+  chore(100, 5, 38), 10, 5  => :gathered(Slot { stride: 30, offset: 5 })
+  chore(100, 5, 39), 10, 5  => :gathered(Slot { stride: 40, offset: 5 })
+  chore(100, 5, 39), 10, 6  => :own(:no_room)
+  chore(25, 5, 1000), 10, 0 => :gathered(Slot { stride: 20, offset: 0 })
+  chore(10, 5, 1000), 10, 0 => :gathered(Slot { stride: 10, offset: 0 })
+  chore(9, 5, 1000), 10, 0  => :own(:short_period)
+}
+
+test "slots follow one another, and a misfit takes no room" {
+  planned = plan([chore(50, 6, 9), chore(50, 5, 9), chore(50, 1, 0), chore(50, 4, 19)], 10)
+  expect planned.width == 10
+  expect planned.duties.map(duty => duty.placement) == [
+    :gathered(Slot { stride: 10, offset: 0 }),
+    :own(:no_room),
+    :own(:short_allowance),
+    :gathered(Slot { stride: 20, offset: 6 }),
+  ]
+}
+
+test "with no windows, every chore keeps its own schedule" (chores: List<Chore>) {
+  expect plan(chores, none).duties.all(duty => duty.placement == :own(:no_windows))
+}
