@@ -12,6 +12,8 @@ pub type Timer { pub readonly duty: Frozen<Duty>, pub readonly due: Int, pub rea
   claim @due <= @start <= @due + @duty.chore.allowance
   // A chore that isn't gathered keeps its own schedule.
   claim if @duty.placement is :own(_) { @start == @due }
+  // One that is gathered takes its first chance.
+  claim if @duty.placement is :gathered(slot) { @start < @due + slot.stride }
 
 // The chore falls due whenever the node's clock shows `phase` plus a multiple of its period.
 pub fn Timer.new(duty: Frozen<Duty>, phase: Ticks, clock_error: ClockError) -> Timer {
@@ -30,6 +32,7 @@ pub fn Timer.new(duty: Frozen<Duty>, phase: Ticks, clock_error: ClockError) -> T
 fn Timer.fire(edit self) -> Run {
   claim result.due == old @due and result.start == old @start
   claim @due == old @due + @duty.chore.period and @duty == old @duty
+  claim @start >= old @start
 
   run = Run { chore: @duty.id, due: @due, start: @start, length: @duty.chore.length }
   @due += @duty.chore.period
@@ -42,7 +45,7 @@ fn Timer.fire(edit self) -> Run {
   run
 }
 
-// A node's timers, with the soonest first. A sorted list beats a heap here, since nearly all runs
+// A node's timers, with the soonest first. A sorted list is enough, because nearly all runs
 // are of a few frequent chores, which stay near its front.
 pub type Timers {
   pub readonly queue: List<Timer> = [],
@@ -50,6 +53,8 @@ pub type Timers {
 }
   claim every i in 0..@queue.size, j in i..@queue.size { @queue[i].start <= @queue[j].start }
   claim @next_start == if @queue.is_empty() { Int.max_value() } else { @queue[0].start }
+
+pub fn Timers.new() -> Timers { Timers {} }
 
 pub fn Timers.add(edit self, take timer: Timer) {
   @queue.insert(0, timer)
@@ -60,7 +65,7 @@ pub fn Timers.add(edit self, take timer: Timer) {
 // Returns the soonest run. Of those that start together, the chore that was listed first is first.
 pub fn Timers.fire(edit self) -> Run {
   require not @queue.is_empty()
-  claim result.start == old @next_start
+  claim result.start == old @next_start and @next_start >= old @next_start
 
   run = @queue[0].fire()
   sink_first(edit @queue)
