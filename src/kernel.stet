@@ -14,7 +14,7 @@ pub type Kernel {
   pub readonly chore_ticks: Ticks = 0,
   pub readonly waiting_ticks: Ticks = 0,
   backlog: Ticks = 0,  // how much longer the chores that have started need
-  timers: Timers,
+  pub readonly timers: Timers,
 }
   // Every tick is counted, and only once.
   claim @now == @work_ticks + @chore_ticks + @waiting_ticks

@@ -1,0 +1,60 @@
+import ./chores { Chore }
+import ./model
+import ./scenario { Clocks }
+import ./units { NodeRange }
+
+test "jumping between events agrees with going tick by tick" (seed: Int) {
+  var rng = random.new(seed)
+  job = model.small_scenario(edit rng)
+  plan = windows.plan(job.chores, rng.between(1, 20))
+  (end, nodes) = model.run(job, plan)
+
+  var cluster = Cluster(job, plan), runs = List<Run>()
+  for round in 0..job.rounds() {
+    cluster.run_round(job.stage_of(round), run => runs.push(run))
+  }
+
+  cluster.finish(run => runs.push(run))
+
+  expect job_ticks(job, plan) == end
+  expect cluster.kernels.map(
+    each => (Int(each.work_ticks), Int(each.chore_ticks), Int(each.waiting_ticks))
+  ) == nodes.map(node => (node.work, node.chores, node.waiting))
+  expect runs.map(run => (run.start, Int(run.chore), run.due)).sorted()
+    == nodes.flat_map(node => node.runs).sorted()
+  expect runs.all(run => 0 <= run.start - run.due <= job.chores[run.chore].allowance)
+}
+
+fn with_one_chore(phase: Ticks?, take clocks: List<Clocks>) -> Scenario {
+  chore = Chore { name: "chore", period: 100, length: 1, allowance: 99, phase }
+  Scenario {
+    nodes: 200,
+    steps: 1,
+    stages: [Stage { work: 1, wait: :groups(1) }],
+    chores: [chore],
+    clocks,
+  }
+}
+
+fn due_times(job: Scenario, plan: Plan) -> List<Int> {
+  Cluster(job, plan).kernels.map(each => each.timers.queue[0].due)
+}
+
+test "clock errors cover their range, and a later one replaces an earlier" {
+  job = with_one_chore(50, [
+    Clocks { nodes: NodeRange { first: 1, last: 199 }, least: -2, most: 2 },
+    Clocks { nodes: NodeRange { first: 1, last: 1 }, least: 30, most: 30 },
+  ])
+  due = due_times(job, windows.plan(job.chores, none))
+  expect due[..2] == [50, 20]
+  expect Set.of(due[2..]) == Set.of([48, 49, 50, 51, 52])
+}
+
+test "random phases depend on the node and the seed, and not on the plan" {
+  job = with_one_chore(none, [])
+  scattered = windows.plan(job.chores, none)
+  due = due_times(job, scattered)
+  expect Set.of(due).size > 70
+  expect due == due_times(job, windows.plan(job.chores, 100))
+  expect due != due_times(Scenario { ..job, seed: 1 }, scattered)
+}
