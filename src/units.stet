@@ -3,8 +3,8 @@
 // A sum of a few times still fits in 64 bits.
 pub const max_ticks = 1_000_000_000_000_000_000
 
-// A node's number fits in 32 bits.
-pub const max_nodes = 1 << 32
+// A count of nodes fits in 32 bits.
+pub const max_nodes = (1 << 32) - 1
 
 pub type Ticks = Int where 0 <= it <= max_ticks
 pub type Length = Int where 1 <= it <= max_ticks

@@ -1,0 +1,95 @@
+test "every part of the format" {
+  job = parse("""
+    # A comment
+    nodes 6
+    steps 1_000  # and another
+
+    seed 7
+    work 1 wait all
+    work 2 wait none
+    work 3 wait groups 4
+    work 4 wait ring
+    work 5 wait grid 3x2
+    work 6 wait torus 2x3
+    work 7 wait links 2:0,1 5:2
+    chore timer period 100 length 2 allowance 0
+    chore flush period 900 length 30 allowance 500 phase 40 on 1-3
+    clock within 5
+    clock ahead 6 on 2
+    clock behind 7 on 4-5
+    """)
+  links =
+    [(2, 0), (2, 1), (5, 2)].map(((a, b)) => Band { waiter: u32(a), awaited: u32(b), count: 1 })
+  expect job == Scenario {
+    nodes: 6,
+    steps: 1000,
+    seed: 7,
+    stages: [
+      Stage { work: 1, wait: :groups(6) },
+      Stage { work: 2, wait: :groups(1) },
+      Stage { work: 3, wait: :groups(4) },
+      Stage { work: 4, wait: Wait.grid([6], true) },
+      Stage { work: 5, wait: Wait.grid([3, 2], false) },
+      Stage { work: 6, wait: Wait.grid([2, 3], true) },
+      Stage { work: 7, wait: :bands(links) },
+    ],
+    chores: [
+      Chore { name: "timer", period: 100, length: 2, allowance: 0 },
+      Chore {
+        name: "flush",
+        period: 900,
+        length: 30,
+        allowance: 500,
+        phase: 40,
+        nodes: NodeRange { first: 1, last: 3 },
+      },
+    ],
+    clocks: [
+      Clocks { nodes: NodeRange { first: 0, last: 5 }, least: -5, most: 5 },
+      Clocks { nodes: NodeRange { first: 2, last: 2 }, least: 6, most: 6 },
+      Clocks { nodes: NodeRange { first: 4, last: 5 }, least: -7, most: -7 },
+    ],
+  }
+}
+
+fn refusal(text: Str) -> Text {
+  _ = parse(text) catch e { return e.message }
+  "accepted"
+}
+
+test refusal {
+  ""                        => "there's no nodes line"
+  "\nsteps 1"               => `line 2: expected nodes, but found "steps"`
+  "nodes 4"                 => "there's no steps line"
+  "nodes 4\nsteps 1"        => "there's no work line"
+  "nodes 4\nseed 1\nseed 1" => "line 3: seed is given twice"
+  "nodes 4\r\nsteps 1\r\nwork 1 wait all\r\n" => "accepted"
+}
+
+fn line_refusal(line: Str) -> Text {
+  refusal("nodes 4\nsteps 2\nwork 1 wait all\n{line}").trim_prefix("line 4: ")
+}
+
+test line_refusal {
+  "nodes 5"               => `expected steps, work, chore, clock or seed, but found "nodes"`
+  "steps 3"               => "steps is given twice"
+  "work 1"                => "expected wait, but found the end of the line"
+  "work 1 wait all now"   => `expected the end of the line, but found "now"`
+  "work 1 wait groups 0"  => `a group's size has to be a whole number from 1 to 4, but is "0"`
+  "work 1 wait grid 2x3"  => "2x3 doesn't make 4 nodes"
+  "work 1 wait links 1"   => `expected a link such as 2:0,1, but found "1"`
+  "work 1 wait links 1:4" => `a node has to be a whole number from 0 to 3, but is "4"`
+  "clock 5"               => `expected within, ahead or behind, but found "5"`
+  "clock ahead 5 on 3-1"  => "the range 3-1 runs backward"
+  "chore a\u{1b}b"        => "a chore's name can't have control characters"
+}
+
+test "lines that are valid alone may not be together" {
+  half = "period 2 length 1 allowance 0"
+  expect line_refusal("chore a {half}\nchore a {half}") == "line 5: there's already a chore named a"
+  expect line_refusal("chore a {half}\nchore b {half} on 2")
+    == "the chores on node 2 leave no time for work"
+  expect line_refusal("work {max_ticks / 2 - 1} wait all") == "accepted"
+  expect line_refusal("work {max_ticks / 2} wait all")
+    == "the job has more than 1,000,000,000,000,000,000 ticks of work"
+}
