@@ -1,0 +1,44 @@
+// Chooses how far apart the windows are. Close windows suit chores that can't wait long, but have
+// little room, so it simulates the spacing that's best for each chore and takes the fastest.
+import parallel
+import ./chores { Chore }
+import ./cluster
+import ./scenario { Scenario }
+import ./units { Length, Ticks }
+import ./windows
+
+// How long the job takes with one spacing, or with no windows.
+pub data Trial { spacing: Length?, job_ticks: Ticks }
+
+// The first trial has no windows, and the rest are in rising order of spacing.
+pub fn try_spacings(job: Scenario) -> List<Trial> {
+  claim if succeeds { result.size > 0 and result[0].spacing is none }
+
+  spacings = candidates(job.chores)
+  times =
+    parallel.map(spacings, spacing => cluster.job_ticks(job, windows.plan(job.chores, spacing)))
+  List.filled_by(spacings.size, i => Trial { spacing: spacings[i], job_ticks: times[i] })
+}
+
+// A tie goes to the earlier trial, so that nothing is postponed for no gain.
+pub fn fastest(trials: [Trial]) -> Trial {
+  claim trials.has(result) and every trial in trials { result.job_ticks <= trial.job_ticks }
+
+  trials.min_by(trial => trial.job_ticks) else panic("there's always a trial with no windows")
+}
+
+fn candidates(chores: [Chore]) -> List<Length?> {
+  var spacings: List<Length?> = [none]
+  for spacing in chores.filter_map(chore => widest_spacing(chore)).sorted() {
+    spacings.push_unique(spacing)
+  }
+
+  spacings
+}
+
+// A chore could also take one tick more than its allowance, but that would seldom divide the other
+// chores' allowances.
+fn widest_spacing(chore: Chore) -> Length? {
+  spacing = if chore.allowance >= chore.period - 1 { chore.period } else { chore.allowance }
+  if spacing >= chore.length { spacing } else { none }
+}
