@@ -51,6 +51,11 @@ pub fn Cluster.run_round(edit self, stage: Stage, on_start: fn(Run)) {
   stage.wait.release(@arrivals, edit @releases)
 }
 
+// The node that was last to reach its latest wait.
+pub fn Cluster.last_node(self) -> Int {
+  @arrivals.find(@last_arrival()) else panic("the latest arrival is some node's")
+}
+
 // When the last node reached its latest wait. After the last round, that's when the job ends.
 pub fn Cluster.last_arrival(self) -> Ticks { @arrivals.max() else panic("a cluster has a node") }
 

@@ -1,4 +1,5 @@
 // Runs the job under one plan, and keeps what the report needs.
+import ./chain { Chain, Checkpoints }
 import ./cluster { Cluster }
 import ./scenario { Scenario }
 import ./timers { Run }
@@ -19,11 +20,14 @@ pub data Outcome {
   job_ticks: Ticks,
   ledgers: List<Ledger>,  // by node
   tallies: List<Tally>,   // by chore
+  chain: Chain,
 }
 
 pub fn measure(job: Scenario, plan: Plan) -> Outcome {
   var machine = Cluster(job, plan), tallies = List.filled(job.chores.size, Tally {})
+  var checkpoints = Checkpoints(job)
   for round in 0..job.rounds() {
+    checkpoints.offer(round, machine)
     machine.run_round(job.stage_of(round), run => tallies[run.chore].count(run))
   }
 
@@ -41,7 +45,7 @@ pub fn measure(job: Scenario, plan: Plan) -> Outcome {
     waiting: kernel.waiting_ticks,
   })
 
-  Outcome { job_ticks, ledgers, tallies }
+  Outcome { job_ticks, ledgers, tallies, chain: checkpoints.trace(job, machine.last_node()) }
 }
 
 fn Tally.count(edit self, run: Run) {
