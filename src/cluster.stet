@@ -1,33 +1,44 @@
 // Runs the job on all of the kernels.
 //
 // Nodes only affect each other at waits, so there's no shared queue of events. In each round, every
-// kernel jumps ahead to its next wait, and then the wait says when each may go on.
+// node jumps ahead to its next wait, and then the wait says when each may go on. Most nodes meet no
+// chore in a round, so their kernels are left asleep, and catch up when one does start.
 import random
-import ./kernel { Kernel }
+import ./kernel { Kernel, OutOfTicks }
 import ./scenario { Scenario, Stage }
 import ./timers { Run, Timer, Timers }
-import ./units { Ticks }
+import ./units { Length, Ticks }
 import ./windows { Plan }
 
 pub type Cluster {
   pub readonly kernels: List<Kernel>,
   pub readonly arrivals: List<Ticks>,  // when each node reached its latest wait
   releases: List<Ticks>,               // when it passes that wait
-} where arrivals.size == kernels.size, releases.size == kernels.size
+  next_starts: List<Int>,              // when its next chore starts, packed for a quick scan
+  work_done: Ticks = 0,                // by each node, in all rounds so far
+  interrupted: List<u32>,              // scratch space for run_round
+}
+  where arrivals.size == kernels.size,
+    releases.size == kernels.size,
+    next_starts.size == kernels.size,
+    interrupted.size == kernels.size
 
 pub fn Cluster.new(job: Scenario, plan: Plan) -> Cluster {
+  kernels = List.filled_by(job.nodes, node => boot(job, plan, node))
   Cluster {
-    kernels: List.filled_by(job.nodes, node => boot(job, plan, node)),
     arrivals: List.filled(job.nodes, 0),
     releases: List.filled(job.nodes, 0),
+    next_starts: kernels.map(kernel => kernel.timers.next_start),
+    interrupted: List.filled(job.nodes, 0),
+    kernels,
   }
 }
 
 // What's drawn at random doesn't depend on the plan, so all plans meet the same clocks and chores.
-pub fn boot(job: Scenario, plan: Plan, node: Int) -> Kernel {
+fn boot(job: Scenario, plan: Plan, node: Int) -> Kernel {
   var clock_rng = random.stream(job.seed, 2 * node)
   var phase_rng = random.stream(job.seed, 2 * node + 1)
-  clocks = job.clocks.last_where(each => each.nodes.has(node))
+  clocks = job.clocks.last_where(line => line.nodes.has(node))
   clock_error = if clocks is some(range) { clock_rng.between(range.least, range.most) } else { 0 }
 
   var queue = Timers()
@@ -42,13 +53,35 @@ pub fn boot(job: Scenario, plan: Plan, node: Int) -> Kernel {
 
 // Takes every node past its last wait, through the stage's work and up to the stage's wait.
 pub fn Cluster.run_round(edit self, stage: Stage, on_start: fn(Run)) {
-  for node, edit each in @kernels {
-    each.wait_until(@releases[node], on_start)
-    each.work(stage.work, on_start)
-    @arrivals[node] = each.now
+  count = @arrive_undisturbed(stage.work)
+  for node in @interrupted[..count] { @kernels[node].timers.queue.prefetch(0) }
+  for node in @interrupted[..count] {
+    edit kernel = @kernels[node]
+    kernel.catch_up(@work_done)
+    kernel.wait_until(@releases[node], on_start)
+    kernel.work(stage.work, on_start)
+    @arrivals[node] = kernel.now
+    @next_starts[node] = kernel.timers.next_start
   }
 
+  @work_done += stage.work
   stage.wait.release(@arrivals, edit @releases)
+}
+
+// Sets each arrival as if there were no chores. Lists the nodes for which that's wrong at the start
+// of `interrupted`, and returns their number.
+fn Cluster.arrive_undisturbed(edit self, work: Length) -> Size {
+  var count: Size = 0
+  for node, release in @releases {
+    arrival = Ticks.of(release + work) else fail OutOfTicks {}
+    @arrivals[node] = arrival
+
+    // An `if` here would be too hard for the processor to predict.
+    @interrupted[count] = u32(node)
+    count += Int(@next_starts[node] < arrival)
+  }
+
+  count
 }
 
 // The node that was last to reach its latest wait.
@@ -62,7 +95,10 @@ pub fn Cluster.last_arrival(self) -> Ticks { @arrivals.max() else panic("a clust
 // Has every node wait for the last one, so that all of their ledgers cover the same time.
 pub fn Cluster.finish(edit self, on_start: fn(Run)) {
   end = @last_arrival()
-  for edit each in @kernels { each.wait_until(end, on_start) }
+  for edit kernel in @kernels {
+    kernel.catch_up(@work_done)
+    kernel.wait_until(end, on_start)
+  }
 }
 
 pub fn job_ticks(job: Scenario, plan: Plan) -> Ticks {

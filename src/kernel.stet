@@ -56,6 +56,15 @@ pub inline fn Kernel.work(edit self, ticks: Length, on_start: fn(Run)) {
   @now = end
 }
 
+// Accounts for work that no chore disturbed, up to this total. The waits between its rounds are
+// left for the next call of wait_until, since their order makes no difference.
+pub inline fn Kernel.catch_up(edit self, total_work: Ticks) {
+  require @backlog == 0, 0 <= total_work - @work_ticks <= @timers.next_start - @now
+
+  @now += total_work - @work_ticks
+  @work_ticks = total_work
+}
+
 // Runs while the job waits for other nodes. Time that chores take meanwhile isn't waiting.
 pub inline fn Kernel.wait_until(edit self, release: Ticks, on_start: fn(Run)) {
   require release >= @now
