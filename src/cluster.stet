@@ -53,6 +53,18 @@ fn boot(job: Scenario, plan: Plan, node: Int) -> Kernel {
 
 // Takes every node past its last wait, through the stage's work and up to the stage's wait.
 pub fn Cluster.run_round(edit self, stage: Stage, on_start: fn(Run)) {
+  // No node starts this work before it passes the last wait.
+  claim if succeeds {
+    every node, arrival in @arrivals { arrival >= (old @releases)[node] + stage.work }
+  }
+
+  // No node passes this wait before its required neighbors arrive.
+  claim if succeeds {
+    every node in 0..@kernels.size, other in 0..@kernels.size {
+      if stage.wait.requires(node, other) { @releases[node] >= @arrivals[other] }
+    }
+  }
+
   count = @arrive_undisturbed(stage.work)
   for node in @interrupted[..count] { @kernels[node].timers.queue.prefetch(0) }
   for node in @interrupted[..count] {
@@ -94,6 +106,10 @@ pub fn Cluster.last_arrival(self) -> Ticks { @arrivals.max() else panic("a clust
 
 // Has every node wait for the last one, so that all of their ledgers cover the same time.
 pub fn Cluster.finish(edit self, on_start: fn(Run)) {
+  claim if succeeds {
+    every kernel in @kernels { kernel.now == (old self).last_arrival() }
+  }
+
   end = @last_arrival()
   for edit kernel in @kernels {
     kernel.catch_up(@work_done)

@@ -24,6 +24,14 @@ pub data Outcome {
 }
 
 pub fn measure(job: Scenario, plan: Plan) -> Outcome {
+  // On every node, the job's whole time divides exactly into work, chores and waiting.
+  claim if succeeds { result.ledgers.size == job.nodes }
+  claim if succeeds {
+    every ledger in result.ledgers {
+      ledger.work + ledger.chores + ledger.waiting == result.job_ticks
+    }
+  }
+
   var machine = Cluster(job, plan), tallies = List.filled(job.chores.size, Tally {})
   var checkpoints = Checkpoints(job)
   for round in 0..job.rounds() {

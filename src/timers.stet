@@ -17,7 +17,7 @@ pub type Timer { pub readonly duty: Frozen<Duty>, pub readonly due: Int, pub rea
 
 // The chore falls due whenever the node's clock shows `phase` plus a multiple of its period.
 pub fn Timer.new(duty: Frozen<Duty>, phase: Ticks, clock_error: ClockError) -> Timer {
-  claim 0 <= result.due < duty.chore.period
+  claim result.duty == duty and 0 <= result.due < duty.chore.period
 
   due = (phase - clock_error).floor_mod(duty.chore.period)
   postponement = match duty.placement {

@@ -36,10 +36,12 @@ fn join(edit bands: List<Band>, a: Int, b: Int, count: Int) {
 pub spec fn Wait.requires(self, node: Int, other: Int) -> Bool {
   node == other or match self {
     :groups(size) => node / size == other / size
-    :bands(bands) => any band in bands {
-      0 <= node - band.waiter < band.count and other - band.awaited == node - band.waiter
-    }
+    :bands(bands) => any band in bands { band.requires(node, other) }
   }
+}
+
+pub spec fn Band.requires(self, node: Int, other: Int) -> Bool {
+  0 <= node - @waiter < @count and other - @awaited == node - @waiter
 }
 
 // Works out when each node passes the wait, from when they all arrive.
@@ -47,7 +49,7 @@ pub fn Wait.release(self, arrivals: [Ticks], edit releases: [Ticks]) {
   require releases.size == arrivals.size
 
   // No node passes before its required neighbors arrive.
-  tested claim every node in 0..arrivals.size, other in 0..arrivals.size {
+  claim every node in 0..arrivals.size, other in 0..arrivals.size {
     if @requires(node, other) { releases[node] >= arrivals[other] }
   }
 
@@ -59,9 +61,19 @@ pub fn Wait.release(self, arrivals: [Ticks], edit releases: [Ticks]) {
 
 simd fn release_groups(size: NodeCount, arrivals: [Ticks], edit releases: [Ticks]) {
   require releases.size == arrivals.size
+  claim every node in 0..arrivals.size, other in 0..arrivals.size {
+    if node / size == other / size { releases[node] >= arrivals[other] }
+  }
 
-  for first in 0..arrivals.size by size {
+  for group in 0..arrivals.size.ceil_div(size) {
+    invariant every node in 0..min(group * size, arrivals.size), other in 0..arrivals.size {
+      if node / size == other / size { releases[node] >= arrivals[other] }
+    }
+
+    first = group * size
     end = min(first + size, arrivals.size)
+    prove every node in 0..arrivals.size { (node / size == group) == (first <= node < end) }
+
     var latest: Ticks = 0
     for node in first..end { latest = max(latest, arrivals[node]) }
     releases[first..end].fill(latest)
@@ -70,13 +82,31 @@ simd fn release_groups(size: NodeCount, arrivals: [Ticks], edit releases: [Ticks
 
 simd fn release_bands(bands: [Band], arrivals: [Ticks], edit releases: [Ticks]) {
   require releases.size == arrivals.size
+  claim every node in 0..arrivals.size { releases[node] >= arrivals[node] }
+  claim every band in bands { band.is_obeyed(arrivals, releases) }
 
   releases.copy_from(arrivals)
-  for band in bands {
-    edit waiters = releases[band.waiter..Int(band.waiter) + band.count]
-    awaited = arrivals[band.awaited..Int(band.awaited) + band.count]
-    for k in 0..awaited.size { waiters[k] = max(waiters[k], awaited[k]) }
+  for done, band in bands {
+    invariant every node in 0..arrivals.size { releases[node] >= arrivals[node] }
+    invariant every earlier in bands[..done] { earlier.is_obeyed(arrivals, releases) }
+
+    band.hold_back(arrivals, edit releases)
   }
+}
+
+spec fn Band.is_obeyed(self, arrivals: [Ticks], releases: [Ticks]) -> Bool {
+  every node in 0..releases.size, other in 0..arrivals.size {
+    if @requires(node, other) { releases[node] >= arrivals[other] }
+  }
+}
+
+inline fn Band.hold_back(self, arrivals: [Ticks], edit releases: [Ticks]) {
+  claim @is_obeyed(arrivals, releases)
+  claim every node in 0..releases.size { releases[node] >= (old releases)[node] }
+
+  edit waiters = releases[@waiter..Int(@waiter) + @count]
+  awaited = arrivals[@awaited..Int(@awaited) + @count]
+  for k in 0..awaited.size { waiters[k] = max(waiters[k], awaited[k]) }
 }
 
 // Returns the node whose arrival lets this one go on. A tie goes to the node itself, and otherwise
