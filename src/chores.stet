@@ -14,6 +14,11 @@ pub fn Chore.runs_on(self, node: Int) -> Bool {
   if @nodes is some(range) { range.has(node) } else { true }
 }
 
+pub fn Chore.shares_a_node_with(self, other: Chore) -> Bool {
+  (some(ours), some(theirs)) = (@nodes, other.nodes) else return true
+  ours.first <= theirs.last and theirs.first <= ours.last
+}
+
 // Returns a node whose chores take all of its time, so that a job would never finish there.
 pub fn overloaded_node(chores: [Chore]) -> Int? {
   // The load only rises where some chore's range begins.

@@ -23,13 +23,13 @@ test "a spacing that the user chose may lose time, or gather nothing" with scena
     nodes 2
     steps 10
     work 1 wait all
-    chore a period 100 length 5 allowance 99 phase 0 on 0
-    chore b period 100 length 5 allowance 99 phase 0 on 1
+    chore a period 100 length 5 allowance 9 phase 1 on 0
+    chore b period 100 length 5 allowance 0 phase 1 on 1
     """
   with_tool(() => {
     expect run_command("-", input: input).stdout.contains("Recovered no time.")
-    expect run_command("- --spacing 100", input: input).stdout.contains("Lost 4 ticks: 26.7%")
-    expect run_command("- --spacing 101", input: input).stdout.contains("No chore is gathered.")
+    expect run_command("- --spacing 10", input: input).stdout.contains("Lost 5 ticks: 33.3%")
+    expect run_command("- --spacing 11", input: input).stdout.contains("No chore is gathered.")
   })
 }
 

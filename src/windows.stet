@@ -1,7 +1,7 @@
 // Gathers chores into windows that all nodes share.
 //
 // A window opens whenever a node's clock shows a multiple of the spacing. Each gathered chore has a
-// slot of its own in it, and skips as many windows as it may, so that it disturbs the job seldom.
+// slot in it, and skips as many windows as it may, so that it disturbs the job seldom.
 import ./chores { Chore }
 import ./units { Length, Ticks }
 
@@ -29,24 +29,36 @@ pub type Duty {
 
 pub data Plan {
   spacing: Length?,  // none if there are no windows
-  width: Ticks,      // the slots' total length
+  width: Ticks,      // where the last slot ends
   duties: List<Frozen<Duty>>,
 }
 
-// Gives out slots in the order of the chores.
+// Gives out slots in the order of the chores. Those with no node in common run side by side.
 pub fn plan(chores: [Chore], spacing: Length?) -> Plan {
   // Every chore is in the plan, just as it was given.
   claim result.duties.size == chores.size
   claim every id, duty in result.duties { duty.id == id and duty.chore == chores[id] }
 
-  var duties = List<Frozen<Duty>>(), width: Ticks = 0
+  var duties = List<Frozen<Duty>>()
   for id, chore in chores {
-    placement = if spacing is some(ticks) { place(chore, ticks, width) } else { :own(:no_windows) }
-    if placement is :gathered(_) { width += chore.length }
+    taken = ticks_taken(duties, other => chore.shares_a_node_with(other))
+    placement = if spacing is some(ticks) { place(chore, ticks, taken) } else { :own(:no_windows) }
     duties.push(Frozen.of(Duty { id, chore, placement }))
   }
 
-  Plan { spacing, width, duties }
+  Plan { spacing, width: ticks_taken(duties, _ => true), duties }
+}
+
+// How far into a window the slots reach, among the chores that count.
+fn ticks_taken(duties: [Frozen<Duty>], counts: fn(Chore) -> Bool) -> Ticks {
+  var end: Ticks = 0
+  for duty in duties {
+    if duty.placement is :gathered(slot) and counts(duty.chore) {
+      end = max(end, slot.offset + duty.chore.length)
+    }
+  }
+
+  end
 }
 
 // Finds a slot for a chore, in windows whose first `taken` ticks belong to others.

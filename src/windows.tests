@@ -1,3 +1,5 @@
+import ./units { NodeRange }
+
 fn chore(period: Length, length: Length, allowance: Ticks) -> Chore {
   Chore { name: "chore", period, length, allowance }
 }
@@ -26,4 +28,17 @@ test "slots follow one another, and a misfit takes no room" {
 
 test "with no windows, every chore keeps its own schedule" (chores: List<Chore>) {
   expect plan(chores, none).duties.all(duty => duty.placement == :own(:no_windows))
+}
+
+test "chores with no node in common use the same ticks of a window" {
+  ranges = [(0, 3), (4, 7), (7, 8), (9, 9)]
+  listed = ranges.map(((first, last)) => Chore {
+    ..chore(50, 4, 9),
+    nodes: NodeRange { first: u32(first), last: u32(last) },
+  })
+
+  planned = plan(listed + [chore(50, 1, 9)], 10)
+  expect planned.width == 9
+  expect planned.duties.map(duty => duty.placement)
+    == [0, 0, 4, 0, 8].map(offset => Placement.gathered(Slot { stride: 10, offset }))
 }

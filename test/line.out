@@ -12,10 +12,10 @@ Window spacing  job's time
     no windows          52
             30          47  chosen
 
-A window of 11 ticks opens every 30.
+A window of 7 ticks opens every 30.
 Chore  allowance  most used  runs  pending  schedule
 flush         30         25     1        0  slot at +0, every 30
-sweep         30          9     1        0  slot at +7, every 30
+sweep         30          2     1        0  slot at +0, every 30
 timer          0          0     1        0  its own: can't wait for a window
 
 Delay caused by  scattered  aligned
