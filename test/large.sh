@@ -1,0 +1,34 @@
+#!/bin/sh
+# Runs the built program on thousands of nodes, and checks the rules in what it prints.
+set -e
+
+cat > scenario <<'END'
+nodes 8000
+steps 2000
+work 700 wait torus 20x20x20
+work 300 wait all
+chore timer period 10_000 length 4 allowance 0
+chore reclaim period 250_000 length 120 allowance 50_000
+chore flush period 1_000_000 length 400 allowance 500_000
+clock within 10
+END
+
+"$PROGRAM" scenario --nodes --chain > report
+
+tr -d , < report | awk '
+  function check(holds, rule) { if (!holds) { print "broken: " rule ": " $0; failed = 1 } }
+
+  NF == 0 { table = "" }
+  table == "Node" { ledgers++; check($3 == 2000000 && $3 + $4 + $5 == $6, "ticks add up") }
+  table == "Chore" { chores++; check($3 <= $2, "a chore keeps within its allowance") }
+  table == "Step" { blamed[chains] += $3 }
+  /^Node|^Chore|^ *Step/ { table = $1; chains += $1 == "Step" }
+  /^job.s delay/ { scattered = $3; aligned = $4 }
+
+  END {
+    check(ledgers == 16000 && chores == 3, "every node and chore is listed")
+    check(blamed[1] == scattered && blamed[2] == aligned, "the blame adds up to the delay")
+    check(aligned > 0 && aligned * 10 < scattered, "most of the delay is recovered")
+    exit failed
+  }
+'
