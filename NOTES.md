@@ -12,3 +12,14 @@
 4. No node passes a wait before its required neighbors arrive, and none is kept there longer.
 5. The ticks blamed on chores add up to exactly the job's delay.
 6. Windows that the command chooses never make the job slower.
+
+## Other rules
+- A chore fits if its allowance is at least the spacing less one tick, its period is at least the spacing, and its slot ends before the next window opens.
+- Slots are given out in the file's order. Chores with no node in common may use the same ticks.
+- A gathered chore uses every nth window, for the largest n that its allowance and its period permit. Postponing a run doesn't move the next one's due time.
+- The spacing that a chore suggests is the smaller of its allowance and its period, or its period if the allowance is one tick short of that. Other spacings aren't tried, and may be better. A tie goes to no windows, and then to the closer spacing.
+- The job starts at tick 0 on all nodes, with no chore running or owed. It ends when the last node finishes its work, and the others count as waiting until then.
+- A node that has reached a wait counts as arrived, even while it runs a chore. Messages take no time.
+- A chore that runs during a wait counts as chores, and not as waiting. Only what's left of it when the wait ends can be blamed, and overlapping chores are blamed as if they ran in the order that they started.
+- Where nodes arrive together, the chain stays on its node, or else takes the lowest number.
+- A scenario is refused if its chores take all of some node's time, or if the job would pass 10^18 ticks under any spacing that's tried. That limit and the one of 2^32 - 1 nodes come from how the numbers are stored.
