@@ -66,13 +66,8 @@ simd fn release_groups(size: NodeCount, arrivals: [Ticks], edit releases: [Ticks
   }
 
   for group in 0..arrivals.size.ceil_div(size) {
-    invariant every node in 0..min(group * size, arrivals.size), other in 0..arrivals.size {
-      if node / size == other / size { releases[node] >= arrivals[other] }
-    }
-
     first = group * size
     end = min(first + size, arrivals.size)
-    prove every node in 0..arrivals.size { (node / size == group) == (first <= node < end) }
 
     var latest: Ticks = 0
     for node in first..end { latest = max(latest, arrivals[node]) }
@@ -86,12 +81,7 @@ simd fn release_bands(bands: [Band], arrivals: [Ticks], edit releases: [Ticks]) 
   claim every band in bands { band.is_obeyed(arrivals, releases) }
 
   releases.copy_from(arrivals)
-  for done, band in bands {
-    invariant every node in 0..arrivals.size { releases[node] >= arrivals[node] }
-    invariant every earlier in bands[..done] { earlier.is_obeyed(arrivals, releases) }
-
-    band.hold_back(arrivals, edit releases)
-  }
+  for band in bands { band.hold_back(arrivals, edit releases) }
 }
 
 spec fn Band.is_obeyed(self, arrivals: [Ticks], releases: [Ticks]) -> Bool {
