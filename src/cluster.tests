@@ -58,3 +58,16 @@ test "random phases depend on the node and the seed, and not on the plan" {
   expect due == due_times(job, windows.plan(job.chores, 100))
   expect due != due_times(Scenario { ..job, seed: 1 }, scattered)
 }
+
+test "a node whose kernel is asleep can't pass the last tick" {
+  job = Scenario {
+    nodes: 1,
+    steps: 1,
+    stages: [
+      Stage { work: units.max_ticks, wait: :groups(1) },
+      Stage { work: 1, wait: :groups(1) },
+    ],
+  }
+
+  expect job_ticks(job, windows.plan([], none)) fails OutOfTicks {}
+}

@@ -40,3 +40,8 @@ test "a kernel jumps to the last tick, and refuses to pass it" {
   expect kernel.now == max_ticks
   expect kernel.work(1, _ => {}) fails OutOfTicks {}
 }
+
+test "chores that start during a wait can't run past the last tick" {
+  var kernel = kernel_with([(0, max_ticks), (0, 1)])
+  expect kernel.wait_until(1, _ => {}) fails OutOfTicks {}
+}

@@ -71,6 +71,8 @@ fn line_refusal(line: Str) -> Text {
 }
 
 test line_refusal {
+  "chore"                 => "expected the chore's name, but found the end of the line"
+  "work 1 wait tree"      => `expected all, none, groups, ring, grid, torus or links, but found "tree"`
   "nodes 5"               => `expected steps, work, chore, clock or seed, but found "nodes"`
   "steps 3"               => "steps is given twice"
   "work 1"                => "expected wait, but found the end of the line"
