@@ -6,8 +6,9 @@ import ./units { NodeRange }
 test "jumping between events agrees with going tick by tick" (seed: Int) {
   var rng = random.new(seed)
   job = model.small_scenario(edit rng)
-  plan = windows.plan(job.chores, rng.between(1, 20))
-  (end, nodes) = model.run(job, plan)
+  spacing = rng.between(1, 20)
+  plan = windows.plan(job.chores, spacing)
+  (end, nodes) = model.run(job, spacing)
 
   var cluster = Cluster(job, plan), runs = List<Run>()
   for round in 0..job.rounds() {

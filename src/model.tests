@@ -1,11 +1,10 @@
-// A slow and plain simulator, which moves all nodes forward together, one tick at a time. It takes
-// the slots from a plan, and calls none of the code that it checks.
+// A slow and plain simulator, which moves all nodes forward together, one tick at a time. It's
+// written from NOTES.md, and calls none of the code that it checks.
 import random { Rng }
 import ./chores { Chore }
 import ./scenario { Clocks, Scenario, Stage }
 import ./units { NodeRange }
 import ./waits { Band, Wait }
-import ./windows { Plan }
 
 pub data Node {
   work: Int = 0,
@@ -20,13 +19,14 @@ pub data Node {
 }
 
 // Returns when the job ends, and the state of each node then.
-pub fn run(job: Scenario, plan: Plan) -> (Int, List<Node>) {
+pub fn run(job: Scenario, spacing: Int?) -> (Int, List<Node>) {
+  slots = lay_out(job, spacing)
   rounds = job.steps * job.stages.size
   var nodes = List.filled(job.nodes, Node {}), tick = 0
   while nodes.any(node => node.waits_reached < rounds) {
     reached = nodes.map(node => node.waits_reached)
     for id, edit node in nodes {
-      start_chores(job, plan, id, tick, edit node)
+      start_chores(job, slots, id, tick, edit node)
 
       wait = job.stages[node.waits_passed % job.stages.size].wait
       var may_pass = true
@@ -44,16 +44,45 @@ pub fn run(job: Scenario, plan: Plan) -> (Int, List<Node>) {
   (tick, nodes)
 }
 
-fn start_chores(job: Scenario, plan: Plan, id: Int, tick: Int, edit node: Node) {
-  clock = tick + job.clocks[id].least
-  for index, chore in job.chores {
-    if chore.nodes is some(range) and (id < range.first or id > range.last) { continue }
-    phase = chore.phase else panic("the model needs every phase")
-    if (clock - phase) % chore.period == 0 { node.pending.push((index, tick)) }
-    if plan.duties[index].placement is :gathered(slot)
-        and (clock - slot.offset) % slot.stride != 0 {
+// A gathered chore may start this far into every nth window.
+pub data Slot { offset: Int, stride: Int }
+
+// Returns each chore's slot, or none if it keeps its own schedule.
+pub fn lay_out(job: Scenario, spacing: Int?) -> List<Slot?> {
+  window = spacing else return job.chores.map(_ => none)
+  var slots = List<Slot?>(), taken = List.filled(job.nodes, 0)
+  for chore in job.chores {
+    hosts = List.filled_by(job.nodes, id => id).filter(id => is_host(id, chore))
+    offset = hosts.map(id => taken[id]).max() else panic("a chore runs somewhere")
+    var stride = 0
+    while stride + window - 1 <= chore.allowance and stride + window <= chore.period {
+      stride += window
+    }
+
+    if stride == 0 or offset + chore.length > window {
+      slots.push(none)
       continue
     }
+
+    slots.push(Slot { offset, stride })
+    for id in hosts { taken[id] = offset + chore.length }
+  }
+
+  slots
+}
+
+fn is_host(id: Int, chore: Chore) -> Bool {
+  range = chore.nodes else return true
+  range.first <= id <= range.last
+}
+
+fn start_chores(job: Scenario, slots: [Slot?], id: Int, tick: Int, edit node: Node) {
+  clock = tick + job.clocks[id].least
+  for index, chore in job.chores {
+    if not is_host(id, chore) { continue }
+    phase = chore.phase else panic("the model needs every phase")
+    if (clock - phase) % chore.period == 0 { node.pending.push((index, tick)) }
+    if slots[index] is some(slot) and (clock - slot.offset) % slot.stride != 0 { continue }
 
     for (owner, due) in node.pending {
       if owner != index { continue }

@@ -4,8 +4,9 @@ import ./model
 test "the ledgers and tallies are the model's" (seed: Int) {
   var rng = random.new(seed)
   job = model.small_scenario(edit rng)
-  plan = windows.plan(job.chores, rng.between(1, 20))
-  (end, nodes) = model.run(job, plan)
+  spacing = rng.between(1, 20)
+  plan = windows.plan(job.chores, spacing)
+  (end, nodes) = model.run(job, spacing)
   measured = measure(job, plan)
 
   expect measured.job_ticks == end

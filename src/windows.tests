@@ -1,3 +1,5 @@
+import random
+import ./model
 import ./units { NodeRange }
 
 fn chore(period: Length, length: Length, allowance: Ticks) -> Chore {
@@ -41,4 +43,27 @@ test "chores with no node in common use the same ticks of a window" {
   expect planned.width == 9
   expect planned.duties.map(duty => duty.placement)
     == [0, 0, 4, 0, 8].map(offset => Placement.gathered(Slot { stride: 10, offset }))
+}
+
+test "a slot follows the last one on its nodes, and doesn't go back to fill a gap" {
+  listed = [(0, 0), (0, 1), (1, 1)].map(((first, last)) => Chore {
+    ..chore(50, 4, 19),
+    nodes: NodeRange { first: u32(first), last: u32(last) },
+  })
+
+  expect plan(listed, 12).duties[2].placement == :gathered(Slot { stride: 12, offset: 8 })
+  expect plan(listed, 11).duties[2].placement == :own(:no_room)
+}
+
+test "the slots are the model's, at every spacing" (seed: Int) {
+  var rng = random.new(seed)
+  job = model.small_scenario(edit rng)
+  for spacing in 1..45 {
+    slots = plan(job.chores, spacing).duties.map(duty => match duty.placement {
+      :gathered(slot) => some(model.Slot { offset: slot.offset, stride: slot.stride })
+      :own(_) => none
+    })
+
+    expect slots == model.lay_out(job, spacing)
+  }
 }
