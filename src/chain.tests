@@ -1,5 +1,5 @@
 import random
-import ./model
+import ./samples
 import ./outcome
 import ./parser
 import ./windows
@@ -40,7 +40,7 @@ test "chores that outlast a wait are blamed only for what's left" {
 
 test "the blame adds up to the job's delay" (seed: Int) {
   var rng = random.new(seed)
-  job = Scenario { ..model.small_scenario(edit rng), steps: rng.between(1, 100) }
+  job = Scenario { ..samples.scenario(:busy, edit rng), steps: rng.between(1, 100) }
   measured = outcome.measure(job, windows.plan(job.chores, rng.between(1, 20)))
   chain = measured.chain
   expect chain.delays.sum(delay => delay.ticks) == measured.job_ticks - job.ideal_ticks()
@@ -49,7 +49,7 @@ test "the blame adds up to the job's delay" (seed: Int) {
 
 test "the chain doesn't depend on how far apart the checkpoints are" (seed: Int) {
   var rng = random.new(seed)
-  job = model.small_scenario(edit rng)
+  job = samples.scenario(:busy, edit rng)
   plan = windows.plan(job.chores, rng.between(1, 20))
   var machine = Cluster(job, plan)
   var checkpoints = Checkpoints { interval: rng.between(1, 5), saved: [] }

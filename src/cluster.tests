@@ -1,12 +1,13 @@
 import ./chores { Chore }
 import ./model
+import ./samples
 import ./scenario { Clocks }
 import ./units { NodeRange }
 
 test "jumping between events agrees with going tick by tick" (seed: Int) {
   var rng = random.new(seed)
-  job = model.small_scenario(edit rng)
-  spacing = rng.between(1, 20)
+  job = samples.scenario(each(samples.Shape.all), edit rng)
+  spacing = samples.spacing(edit rng)
   plan = windows.plan(job.chores, spacing)
   (end, nodes) = model.run(job, spacing)
 
@@ -58,6 +59,21 @@ test "random phases depend on the node and the seed, and not on the plan" {
   expect Set.of(due).size > 70
   expect due == due_times(job, windows.plan(job.chores, 100))
   expect due != due_times(Scenario { ..job, seed: 1 }, scattered)
+}
+
+test "a node's clock error and each of its phases are drawn apart" {
+  drawn = Chore { name: "drawn", period: 3, length: 1, allowance: 0 }
+  job = Scenario {
+    ..with_one_chore(none, [Clocks { nodes: NodeRange.all(500), least: -1, most: 1 }]),
+    nodes: 500,
+    chores: [Chore { ..drawn, phase: 0 }, drawn, drawn],
+  }
+
+  kernels = Cluster(job, windows.plan(job.chores, none)).kernels
+  due = kernels.map(
+    each => each.timers.queue.sorted_by(timer => timer.duty.id).map(timer => timer.due)
+  )
+  expect Set.of(due).size == 3 * 3 * 3
 }
 
 test "a node whose kernel is asleep can't pass the last tick" {

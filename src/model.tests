@@ -1,12 +1,14 @@
 // A slow and plain simulator, which moves all nodes forward together, one tick at a time. It's
 // written from NOTES.md, and calls none of the code that it checks.
-import random { Rng }
+import random
 import ./chores { Chore }
-import ./scenario { Clocks, Scenario, Stage }
-import ./units { NodeRange }
-import ./waits { Band, Wait }
+import ./scenario { Scenario }
+import ./waits { Wait }
 
 pub data Node {
+  clock_error: Int,
+  phases: List<Int?>,          // by chore, or none if it doesn't run here
+  neighbors: List<List<Int>>,  // by stage
   work: Int = 0,
   chores: Int = 0,
   waiting: Int = 0,
@@ -22,19 +24,13 @@ pub data Node {
 pub fn run(job: Scenario, spacing: Int?) -> (Int, List<Node>) {
   slots = lay_out(job, spacing)
   rounds = job.steps * job.stages.size
-  var nodes = List.filled(job.nodes, Node {}), tick = 0
+  var nodes = List.filled_by(job.nodes, id => new_node(job, id)), tick = 0
   while nodes.any(node => node.waits_reached < rounds) {
     reached = nodes.map(node => node.waits_reached)
-    for id, edit node in nodes {
-      start_chores(job, slots, id, tick, edit node)
-
-      wait = job.stages[node.waits_passed % job.stages.size].wait
-      var may_pass = true
-      for other, count in reached {
-        if waits_for(wait, id, other) and count <= node.waits_passed { may_pass = false }
-      }
-
-      if may_pass { node.waits_passed += 1 }
+    for edit node in nodes {
+      start_chores(job, slots, tick, edit node)
+      neighbors = node.neighbors[node.waits_passed % job.stages.size]
+      if neighbors.all(other => reached[other] > node.waits_passed) { node.waits_passed += 1 }
       spend_tick(job, edit node)
     }
 
@@ -44,6 +40,30 @@ pub fn run(job: Scenario, spacing: Int?) -> (Int, List<Node>) {
   (tick, nodes)
 }
 
+// Each node has two of the seed's streams, one for its clock and one for its phases. The model has
+// to draw in the same way as the simulator, so cluster.tests checks that the draws are well spread.
+fn new_node(job: Scenario, id: Int) -> Node {
+  var clock_error = 0, phase_rng = random.stream(job.seed, 2 * id + 1)
+  for line in job.clocks {
+    var clock_rng = random.stream(job.seed, 2 * id)
+    if line.nodes.first <= id <= line.nodes.last {
+      clock_error = clock_rng.between(line.least, line.most)
+    }
+  }
+
+  var phases = List<Int?>()
+  for chore in job.chores {
+    phases.push(
+      if is_host(id, chore) { chore.phase else phase_rng.below(chore.period) } else { none }
+    )
+  }
+
+  neighbors = job.stages.map(stage => ids(job).filter(other => waits_for(stage.wait, id, other)))
+  Node { clock_error, phases, neighbors }
+}
+
+fn ids(job: Scenario) -> List<Int> { List.filled_by(job.nodes, id => id) }
+
 // A gathered chore may start this far into every nth window.
 pub data Slot { offset: Int, stride: Int }
 
@@ -52,7 +72,7 @@ pub fn lay_out(job: Scenario, spacing: Int?) -> List<Slot?> {
   window = spacing else return job.chores.map(_ => none)
   var slots = List<Slot?>(), taken = List.filled(job.nodes, 0)
   for chore in job.chores {
-    hosts = List.filled_by(job.nodes, id => id).filter(id => is_host(id, chore))
+    hosts = ids(job).filter(id => is_host(id, chore))
     offset = hosts.map(id => taken[id]).max() else panic("a chore runs somewhere")
     var stride = 0
     while stride + window - 1 <= chore.allowance and stride + window <= chore.period {
@@ -76,11 +96,10 @@ fn is_host(id: Int, chore: Chore) -> Bool {
   range.first <= id <= range.last
 }
 
-fn start_chores(job: Scenario, slots: [Slot?], id: Int, tick: Int, edit node: Node) {
-  clock = tick + job.clocks[id].least
+fn start_chores(job: Scenario, slots: [Slot?], tick: Int, edit node: Node) {
+  clock = tick + node.clock_error
   for index, chore in job.chores {
-    if not is_host(id, chore) { continue }
-    phase = chore.phase else panic("the model needs every phase")
+    phase = node.phases[index] else continue
     if (clock - phase) % chore.period == 0 { node.pending.push((index, tick)) }
     if slots[index] is some(slot) and (clock - slot.offset) % slot.stride != 0 { continue }
 
@@ -119,51 +138,5 @@ fn spend_tick(job: Scenario, edit node: Node) {
       node.stage_work = 0
       node.waits_reached += 1
     }
-  }
-}
-
-// A small, busy scenario in which every phase and each node's clock error is spelled out.
-pub fn small_scenario(edit rng: Rng) -> Scenario {
-  nodes = rng.between(1, 8)
-  Scenario {
-    nodes,
-    steps: rng.between(1, 8),
-    stages: List.filled_by(rng.between(1, 3), _ => Stage {
-      work: rng.between(1, 9),
-      wait: small_wait(nodes, edit rng),
-    }),
-    chores: List.filled_by(rng.between(0, 4), id => small_chore(id, nodes, edit rng)),
-    clocks: List.filled_by(nodes, node => {
-      error = rng.between(-3, 3) * if rng.chance(0.1) { 100 } else { 1 }
-      Clocks { nodes: NodeRange { first: u32(node), last: u32(node) }, least: error, most: error }
-    }),
-  }
-}
-
-fn small_wait(nodes: Int, edit rng: Rng) -> Wait {
-  match rng.below(4) {
-    0 => :groups(rng.between(1, nodes))
-    1 => Wait.grid([nodes], rng.chance(0.5))
-    2 if nodes % 2 == 0 => Wait.grid([2, nodes / 2], rng.chance(0.5))
-    else => :bands(List.filled_by(nodes, _ => Band {
-      waiter: u32(rng.below(nodes)),
-      awaited: u32(rng.below(nodes)),
-      count: 1,
-    }))
-  }
-}
-
-// It takes less than a quarter of a node's time.
-fn small_chore(id: Int, nodes: Int, edit rng: Rng) -> Chore {
-  length = rng.between(1, 6)
-  first = rng.below(nodes)
-  range = NodeRange { first: u32(first), last: u32(rng.between(first, nodes - 1)) }
-  Chore {
-    name: "chore{id}",
-    period: 4 * length + rng.between(1, 20),
-    length,
-    allowance: rng.below(40),
-    phase: rng.below(50),
-    nodes: if rng.chance(0.3) { range } else { none },
   }
 }

@@ -1,10 +1,11 @@
 import random
 import ./model
+import ./samples
 
 test "the ledgers and tallies are the model's" (seed: Int) {
   var rng = random.new(seed)
-  job = model.small_scenario(edit rng)
-  spacing = rng.between(1, 20)
+  job = samples.scenario(each(samples.Shape.all), edit rng)
+  spacing = samples.spacing(edit rng)
   plan = windows.plan(job.chores, spacing)
   (end, nodes) = model.run(job, spacing)
   measured = measure(job, plan)

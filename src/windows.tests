@@ -1,5 +1,6 @@
 import random
 import ./model
+import ./samples
 import ./units { NodeRange }
 
 fn chore(period: Length, length: Length, allowance: Ticks) -> Chore {
@@ -57,7 +58,7 @@ test "a slot follows the last one on its nodes, and doesn't go back to fill a ga
 
 test "the slots are the model's, at every spacing" (seed: Int) {
   var rng = random.new(seed)
-  job = model.small_scenario(edit rng)
+  job = samples.scenario(:busy, edit rng)
   for spacing in 1..45 {
     slots = plan(job.chores, spacing).duties.map(duty => match duty.placement {
       :gathered(slot) => some(model.Slot { offset: slot.offset, stride: slot.stride })

@@ -1,0 +1,81 @@
+// Generates scenarios for the tests that compare the simulator with the model.
+import random { Rng }
+import ./chores { Chore }
+import ./scenario { Clocks, Scenario, Stage }
+import ./units { NodeRange }
+import ./waits { Band, Wait }
+
+pub table Shape | most_nodes: Int | most_steps: Int | period_scale: Int {
+  busy          | 8               | 8               | 1
+  // Kernels sleep for many rounds here, and the chain is traced through several checkpoints.
+  long          | 6               | 120             | 12
+  wide          | 90              | 6               | 4
+}
+
+pub fn scenario(shape: Shape, edit rng: Rng) -> Scenario {
+  nodes = rng.between(1, shape.most_nodes)
+  Scenario {
+    nodes,
+    steps: rng.between(1, shape.most_steps),
+    stages: List.filled_by(rng.between(1, 3), _ => Stage {
+      work: rng.between(1, 9),
+      wait: any_wait(nodes, edit rng),
+    }),
+    chores: List.filled_by(rng.between(0, 4), id => any_chore(id, shape, nodes, edit rng)),
+    clocks: List.filled_by(rng.between(0, 8), _ => any_clocks(nodes, edit rng)),
+    seed: rng.below(1000),
+  }
+}
+
+pub fn spacing(edit rng: Rng) -> Int? {
+  if rng.chance(0.1) { none } else { rng.between(1, 20) }
+}
+
+fn any_wait(nodes: Int, edit rng: Rng) -> Wait {
+  match rng.below(4) {
+    0 => :groups(rng.between(1, nodes))
+    1 => Wait.grid([nodes], rng.chance(0.5))
+    2 => {
+      width = any_divisor(nodes, edit rng)
+      height = any_divisor(nodes / width, edit rng)
+      Wait.grid([width, height, nodes / width / height], rng.chance(0.5))
+    }
+    else => :bands(List.filled_by(nodes, _ => Band {
+      waiter: u32(rng.below(nodes)),
+      awaited: u32(rng.below(nodes)),
+      count: 1,
+    }))
+  }
+}
+
+fn any_divisor(number: Int, edit rng: Rng) -> Int {
+  divisors = List.filled_by(number, i => i + 1).filter(divisor => number % divisor == 0)
+  divisors[rng.below(divisors.size)]
+}
+
+// It takes less than a quarter of a node's time.
+fn any_chore(id: Int, shape: Shape, nodes: Int, edit rng: Rng) -> Chore {
+  length = rng.between(1, 6)
+  scale = rng.between(1, shape.period_scale)
+  period = (4 * length + rng.between(1, 20)) * scale
+  Chore {
+    name: "chore{id}",
+    period,
+    length,
+    allowance: rng.below(40 * scale),
+    phase: if rng.chance(0.5) { rng.below(2 * period) } else { none },
+    nodes: if rng.chance(0.4) { any_range(nodes, edit rng) } else { none },
+  }
+}
+
+// A line of `clock within`, `clock ahead` or `clock behind`.
+fn any_clocks(nodes: Int, edit rng: Rng) -> Clocks {
+  error = rng.between(-3, 3) * if rng.chance(0.1) { 100 } else { 1 }
+  (least, most) = if rng.chance(0.5) { (-error.abs(), error.abs()) } else { (error, error) }
+  Clocks { nodes: any_range(nodes, edit rng), least, most }
+}
+
+fn any_range(nodes: Int, edit rng: Rng) -> NodeRange {
+  (a, b) = (u32(rng.below(nodes)), u32(rng.below(nodes)))
+  NodeRange { first: min(a, b), last: max(a, b) }
+}
