@@ -1,5 +1,6 @@
 import random
 import ./samples
+import ./model
 import ./outcome
 import ./parser
 import ./windows
@@ -45,6 +46,18 @@ test "the blame adds up to the job's delay" (seed: Int) {
   chain = measured.chain
   expect chain.delays.sum(delay => delay.ticks) == measured.job_ticks - job.ideal_ticks()
   expect chain.delays.all(delay => job.chores[delay.chore].runs_on(chain.nodes[delay.round]))
+}
+
+test "the chain and its blame are the model's" (seed: Int) {
+  var rng = random.new(seed)
+  job = samples.scenario(each(samples.Shape.all), edit rng)
+  spacing = samples.spacing(edit rng)
+  (_, nodes) = model.run(job, spacing)
+  chain = outcome.measure(job, windows.plan(job.chores, spacing)).chain
+
+  expect chain.nodes.map(node => Int(node)) == model.chain(job, nodes)
+  expect chain.delays.map(delay => (delay.round, Int(delay.chore), delay.ticks))
+    == model.delays(job, nodes)
 }
 
 test "the chain doesn't depend on how far apart the checkpoints are" (seed: Int) {

@@ -1,5 +1,8 @@
 // These tests run the real main on a simulated machine.
+import random
 import server/scenarios { CommandResult, run_command, write_file }
+import ./model
+import ./samples
 
 const line_scenario: [u8] = embed "../examples/line.txt"
 const line_report: [u8] = embed "../test/line.out"
@@ -79,4 +82,60 @@ test "each failure has a message and an exit code" with scenarios {
       == failure(1, "the job would run for more than 1,000,000,000,000,000,000 ticks")
     expect run_command("line --spacing 0").exit_code == 2
   })
+}
+
+// The words of each row of the table that follows a line, or nothing if there's no such line.
+fn rows_after(heading: Str, output: Str) -> List<Text> {
+  lines = output.lines()
+  at = lines.find_where(line => line.contains(heading)) else return []
+  rest = lines[at + 1..]
+  rest[..rest.find("") else rest.size].map(line => line.replace(",", "").words().list().join(" "))
+}
+
+fn model_chain_rows(job: Scenario, nodes: [model.Node]) -> List<Text> {
+  path = model.chain(job, nodes)
+  delays = model.delays(job, nodes)
+  var rows = List<Text>()
+  for (round, chore, ticks) in delays {
+    last_round =
+      delays.map(delay => delay.0).first_where(other => other > round) else (path.size - 1)
+    var route = "{path[round]}"
+    for later in round + 1..=last_round {
+      if path[later] != path[later - 1] { route.add(" > {path[later]}") }
+    }
+
+    rows.push("{round / job.stages.size + 1} {job.chores[chore].name} {ticks} {route}")
+  }
+
+  rows
+}
+
+test "the report prints the model's numbers, under the fastest spacing that it lists" (seed: Int) {
+  var rng = random.new(seed)
+  job = samples.scenario(each(samples.Shape.all), edit rng)
+  findings = study(job, none)
+  output = findings.text(Detail { whole_chain: true, every_node: true })
+
+  spacings = findings.trials.map(trial => trial.spacing)
+  times = spacings.map(spacing => model.run(job, spacing).0)
+  best = times.find_min_by(time => time) else panic("having no windows is always tried")
+  if spacings.size > 1 {
+    expect rows_after("Window spacing", output) == List.filled_by(spacings.size, i => {
+      label = spacings[i]?.with_commas() else "no windows"
+      "{label} {times[i]}{if i == best { " chosen" } else { "" }}"
+    })
+  }
+
+  ledger_rows = rows_after("elapsed", output)
+  expect ledger_rows.size == 2 * job.nodes
+  for column, name in ["scattered", "aligned"] {
+    (end, nodes) = model.run(job, if column == 0 { none } else { spacings[best] })
+    for id, node in nodes {
+      expect ledger_rows[2 * id + column]
+        == "{id} {name} {node.work} {node.chores} {node.waiting} {end}"
+    }
+
+    chain_rows = rows_after("The {name} job's chain", output)
+    expect chain_rows[min(1, chain_rows.size)..] == model_chain_rows(job, nodes)
+  }
 }

@@ -13,10 +13,11 @@ pub data Node {
   chores: Int = 0,
   waiting: Int = 0,
   runs: List<(Int, Int, Int)> = [],  // each run's start, chore and due time
-  pending: List<(Int, Int)> = [],    // the chore and due time of each run that hasn't started
-  backlog: Int = 0,
+  pending: List<(Int, Int)> = [],  // the chore and due time of each run that hasn't started
+  arrivals: List<Int> = [],  // when it reached each wait
+  holdups: List<(Int, Int)> = [],  // the round and chore of each tick that work was kept from
+  backlog: Deque<Int> = Deque(),  // the chore of each tick that's owed, in the order they started
   stage_work: Int = 0,
-  waits_reached: Int = 0,
   waits_passed: Int = 0,
 }
 
@@ -25,13 +26,13 @@ pub fn run(job: Scenario, spacing: Int?) -> (Int, List<Node>) {
   slots = lay_out(job, spacing)
   rounds = job.steps * job.stages.size
   var nodes = List.filled_by(job.nodes, id => new_node(job, id)), tick = 0
-  while nodes.any(node => node.waits_reached < rounds) {
-    reached = nodes.map(node => node.waits_reached)
+  while nodes.any(node => node.arrivals.size < rounds) {
+    reached = nodes.map(node => node.arrivals.size)
     for edit node in nodes {
       start_chores(job, slots, tick, edit node)
       neighbors = node.neighbors[node.waits_passed % job.stages.size]
       if neighbors.all(other => reached[other] > node.waits_passed) { node.waits_passed += 1 }
-      spend_tick(job, edit node)
+      spend_tick(job, tick, edit node)
     }
 
     tick += 1
@@ -106,7 +107,7 @@ fn start_chores(job: Scenario, slots: [Slot?], tick: Int, edit node: Node) {
     for (owner, due) in node.pending {
       if owner != index { continue }
       node.runs.push((tick, index, due))
-      node.backlog += chore.length
+      for _ in 0..chore.length { node.backlog.push_back(index) }
     }
 
     node.pending.retain(((owner, _)) => owner != index)
@@ -124,19 +125,51 @@ fn waits_for(wait: Wait, node: Int, other: Int) -> Bool {
   }
 }
 
-fn spend_tick(job: Scenario, edit node: Node) {
-  if node.backlog > 0 {
-    node.backlog -= 1
+fn spend_tick(job: Scenario, tick: Int, edit node: Node) {
+  round = node.arrivals.size
+  has_work = node.waits_passed == round and round < job.steps * job.stages.size
+  if node.backlog.pop_front() is some(chore) {
     node.chores += 1
-  } else if node.waits_passed < node.waits_reached
-      or node.waits_passed == job.steps * job.stages.size {
+    if has_work { node.holdups.push((round, chore)) }
+  } else if not has_work {
     node.waiting += 1
   } else {
     node.work += 1
     node.stage_work += 1
-    if node.stage_work == job.stages[node.waits_reached % job.stages.size].work {
+    if node.stage_work == job.stages[round % job.stages.size].work {
       node.stage_work = 0
-      node.waits_reached += 1
+      node.arrivals.push(tick + 1)
     }
   }
+}
+
+// Returns the chain's node in each round, from the nodes of a finished run.
+pub fn chain(job: Scenario, nodes: [Node]) -> List<Int> {
+  rounds = job.steps * job.stages.size
+  var backward: List<Int> = [last_of(ids(job), rounds - 1, nodes)]
+  for round in reverse 0..rounds - 1 {
+    waiter = backward[backward.size - 1]
+    neighbors = nodes[waiter].neighbors[round % job.stages.size]
+    backward.push(last_of([waiter] + neighbors, round, nodes))
+  }
+
+  backward.reversed()
+}
+
+// Which of these nodes reached a round's wait last. A tie goes to the one that's listed first.
+fn last_of(listed: [Int], round: Int, nodes: [Node]) -> Int {
+  listed.min_by(id => -nodes[id].arrivals[round]) else panic("a node is listed")
+}
+
+// Returns the round, the chore and the ticks of each delay on the chain.
+pub fn delays(job: Scenario, nodes: [Node]) -> List<(Int, Int, Int)> {
+  var found = List<(Int, Int, Int)>()
+  for round, id in chain(job, nodes) {
+    for chore in 0..job.chores.size {
+      ticks = nodes[id].holdups.count(holdup => holdup == (round, chore))
+      if ticks > 0 { found.push((round, chore, ticks)) }
+    }
+  }
+
+  found
 }
