@@ -15,6 +15,13 @@ pub fn Chore.runs_on(self, node: Int) -> Bool {
 }
 
 pub fn Chore.shares_a_node_with(self, other: Chore) -> Bool {
+  claim result == any node: u32 { @runs_on(node) and other.runs_on(node) }
+
+  spec first: u32 = max(@nodes?.first else 0, other.nodes?.first else 0)
+  prove if @runs_on(first) and other.runs_on(first) {
+    any node: u32 { @runs_on(node) and other.runs_on(node) }
+  }
+
   (some(ours), some(theirs)) = (@nodes, other.nodes) else return true
   ours.first <= theirs.last and theirs.first <= ours.last
 }

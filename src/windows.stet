@@ -39,8 +39,34 @@ pub fn plan(chores: [Chore], spacing: Length?) -> Plan {
   claim result.duties.size == chores.size
   claim every id, duty in result.duties { duty.id == id and duty.chore == chores[id] }
 
+  claim result.spacing == spacing
+  claim every duty in result.duties { duty.is_in_windows(spacing) }
+
+  // No two slots overlap on any node.
+  claim every later in 0..chores.size, earlier in 0..later {
+    result.duties[earlier].is_clear_of(result.duties[later])
+  }
+
+  // Each chore that fits is gathered.
+  claim if spacing is some(ticks) {
+    every id, duty in result.duties {
+      duty.placement is :gathered(_) or cannot_fit(duty.chore, ticks, result.duties[..id])
+    }
+  }
+
   var duties = List<Frozen<Duty>>()
   for id, chore in chores {
+    invariant duties.size == id
+    invariant every later in 0..id, earlier in 0..later {
+      duties[earlier].is_clear_of(duties[later])
+    }
+
+    invariant if spacing is some(ticks) {
+      every at, duty in duties {
+        duty.placement is :gathered(_) or cannot_fit(duty.chore, ticks, duties[..at])
+      }
+    }
+
     taken = ticks_taken(duties, other => chore.shares_a_node_with(other))
     placement = if spacing is some(ticks) { place(chore, ticks, taken) } else { :own(:no_windows) }
     duties.push(Frozen.of(Duty { id, chore, placement }))
@@ -49,8 +75,44 @@ pub fn plan(chores: [Chore], spacing: Length?) -> Plan {
   Plan { spacing, width: ticks_taken(duties, _ => true), duties }
 }
 
+// Every use of its slot, if it has one, is inside a window. No use has to hold two runs.
+pub spec fn Duty.is_in_windows(self, spacing: Length?) -> Bool {
+  :gathered(slot) = @placement else return true
+  ticks = spacing else return false
+  slot.stride % ticks == 0 and slot.offset + @chore.length <= ticks and slot.stride <= @chore.period
+}
+
+// If both chores have slots on some node, this one's ends before the other's begins.
+spec fn Duty.is_clear_of(self, later: Duty) -> Bool {
+  (:gathered(ours), :gathered(theirs)) = (@placement, later.placement) else return true
+  not later.chore.shares_a_node_with(@chore) or ours.offset + @chore.length <= theirs.offset
+}
+
+spec fn cannot_fit(chore: Chore, spacing: Length, earlier: [Frozen<Duty>]) -> Bool {
+  chore.allowance < spacing - 1
+    or chore.period < spacing
+    or chore.length > spacing
+    or any duty in earlier {
+      duty.placement is :gathered(slot)
+        and chore.shares_a_node_with(duty.chore)
+        and slot.offset + duty.chore.length + chore.length > spacing
+    }
+}
+
 // How far into a window the slots reach, among the chores that count.
 fn ticks_taken(duties: [Frozen<Duty>], counts: fn(Chore) -> Bool) -> Ticks {
+  claim every duty in duties {
+    if duty.placement is :gathered(slot) and counts(duty.chore) {
+      slot.offset + duty.chore.length <= result
+    }
+  }
+
+  claim result == 0 or any duty in duties {
+    duty.placement is :gathered(slot)
+      and counts(duty.chore)
+      and slot.offset + duty.chore.length == result
+  }
+
   var end: Ticks = 0
   for duty in duties {
     if duty.placement is :gathered(slot) and counts(duty.chore) {
@@ -69,6 +131,11 @@ fn place(chore: Chore, spacing: Length, taken: Ticks) -> Placement {
       and taken + chore.length <= spacing)
   claim if result is :gathered(slot) {
     slot.offset == taken and slot.stride - 1 <= chore.allowance and slot.stride <= chore.period
+  }
+
+  // It uses every nth window, for the largest n that it can.
+  claim if result is :gathered(slot) {
+    slot.stride % spacing == 0 and slot.stride + spacing > min(chore.allowance + 1, chore.period)
   }
 
   if chore.allowance < spacing - 1 { return :own(:short_allowance) }
