@@ -44,6 +44,21 @@ pub spec fn Band.requires(self, node: Int, other: Int) -> Bool {
   0 <= node - @waiter < @count and other - @awaited == node - @waiter
 }
 
+// When the last of a node's required neighbors arrives.
+pub spec fn Wait.last_arrival(self, node: Int, arrivals: [Int]) -> Int {
+  claim every other, arrival in arrivals {
+    if @requires(node, other) { result >= arrival }
+  }
+
+  claim result >= 0
+  claim result == 0
+    or any other in 0..arrivals.size { @requires(node, other) and result == arrivals[other] }
+
+  last = arrivals.last() else return 0
+  others = @last_arrival(node, arrivals[..arrivals.size - 1])
+  if @requires(node, arrivals.size - 1) { max(others, last) } else { others }
+}
+
 // Works out when each node passes the wait, from when they all arrive.
 pub fn Wait.release(self, arrivals: [Ticks], edit releases: [Ticks]) {
   require releases.size == arrivals.size
@@ -52,6 +67,9 @@ pub fn Wait.release(self, arrivals: [Ticks], edit releases: [Ticks]) {
   claim every node in 0..arrivals.size, other in 0..arrivals.size {
     if @requires(node, other) { releases[node] >= arrivals[other] }
   }
+
+  // And none is kept there longer.
+  claim every node, release in releases { release == @last_arrival(node, arrivals) }
 
   match self {
     :groups(size) => release_groups(size, arrivals, edit releases)
@@ -63,6 +81,10 @@ simd fn release_groups(size: NodeCount, arrivals: [Ticks], edit releases: [Ticks
   require releases.size == arrivals.size
   claim every node in 0..arrivals.size, other in 0..arrivals.size {
     if node / size == other / size { releases[node] >= arrivals[other] }
+  }
+
+  claim every node, release in releases {
+    release <= Wait.groups(size).last_arrival(node, arrivals)
   }
 
   for group in 0..arrivals.size.ceil_div(size) {
@@ -79,6 +101,11 @@ simd fn release_bands(bands: [Band], arrivals: [Ticks], edit releases: [Ticks]) 
   require releases.size == arrivals.size
   claim every node in 0..arrivals.size { releases[node] >= arrivals[node] }
   claim every band in bands { band.is_obeyed(arrivals, releases) }
+  claim every node, release in releases {
+    release == arrivals[node] or any other in 0..arrivals.size {
+      release == arrivals[other] and any band in bands { band.requires(node, other) }
+    }
+  }
 
   releases.copy_from(arrivals)
   for band in bands { band.hold_back(arrivals, edit releases) }
@@ -93,6 +120,10 @@ spec fn Band.is_obeyed(self, arrivals: [Ticks], releases: [Ticks]) -> Bool {
 inline fn Band.hold_back(self, arrivals: [Ticks], edit releases: [Ticks]) {
   claim @is_obeyed(arrivals, releases)
   claim every node in 0..releases.size { releases[node] >= (old releases)[node] }
+  claim every node, release in releases {
+    release == (old releases)[node]
+      or any other in 0..arrivals.size { @requires(node, other) and release == arrivals[other] }
+  }
 
   edit waiters = releases[@waiter..Int(@waiter) + @count]
   awaited = arrivals[@awaited..Int(@awaited) + @count]
@@ -102,23 +133,43 @@ inline fn Band.hold_back(self, arrivals: [Ticks], edit releases: [Ticks]) {
 // Returns the node whose arrival lets this one go on. A tie goes to the node itself, and otherwise
 // to the lowest number.
 pub fn Wait.last_to_arrive(self, node: Int, arrivals: [Ticks]) -> Int {
+  require 0 <= node < arrivals.size
+  claim 0 <= result < arrivals.size and @requires(node, result)
+  claim arrivals[result] == @last_arrival(node, arrivals)
+
   var last = node
-  @each_awaited(node, arrivals.size, other => {
-    if (arrivals[other], -other) > (arrivals[last], -last) { last = other }
-  })
+  match self {
+    :groups(size) => {
+      first = node - node % size
+      for other in first..min(first + size, arrivals.size) {
+        invariant 0 <= last < arrivals.size and last / size == node / size
+        invariant every seen in first..other { arrivals[seen] <= arrivals[last] }
+
+        last = later_of(last, other, arrivals)
+      }
+
+      prove every other in 0..arrivals.size {
+        if node / size == other / size { first <= other < first + size }
+      }
+    }
+    :bands(bands) => for at, band in bands {
+      invariant 0 <= last < arrivals.size and @requires(node, last)
+      invariant every seen in 0..at, other in 0..arrivals.size {
+        if bands[seen].requires(node, other) { arrivals[other] <= arrivals[last] }
+      }
+
+      k = node - band.waiter
+      if 0 <= k < band.count { last = later_of(last, band.awaited + k, arrivals) }
+    }
+  }
+
+  prove every other in 0..arrivals.size {
+    if @requires(node, other) { arrivals[other] <= max(arrivals[last], arrivals[node]) }
+  }
 
   if arrivals[last] > arrivals[node] { last } else { node }
 }
 
-fn Wait.each_awaited(self, node: Int, nodes: Int, visit: fn(Int)) {
-  match self {
-    :groups(size) => {
-      first = node - node % size
-      for other in first..min(first + size, nodes) { visit(other) }
-    }
-    :bands(bands) => for band in bands {
-      k = node - band.waiter
-      if 0 <= k < band.count { visit(band.awaited + k) }
-    }
-  }
+fn later_of(a: Int, b: Int, arrivals: [Ticks]) -> Int {
+  if (arrivals[b], -b) > (arrivals[a], -a) { b } else { a }
 }
