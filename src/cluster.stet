@@ -8,7 +8,7 @@ import ./kernel { Kernel, OutOfTicks }
 import ./scenario { Scenario, Stage }
 import ./timers { Run, Timer, Timers }
 import ./units { Length, Ticks }
-import ./windows { Plan }
+import ./windows { Duty, Plan }
 
 pub type Cluster {
   pub readonly kernels: List<Kernel>,
@@ -36,19 +36,49 @@ pub fn Cluster.new(job: Scenario, plan: Plan) -> Cluster {
 
 // What's drawn at random doesn't depend on the plan, so all plans meet the same clocks and chores.
 fn boot(job: Scenario, plan: Plan, node: Int) -> Kernel {
+  claim are_timers_for(job, plan, node, result.timers.queue)
+
   var clock_rng = random.stream(job.seed, 2 * node)
   var phase_rng = random.stream(job.seed, 2 * node + 1)
   clocks = job.clocks.last_where(line => line.nodes.has(node))
   clock_error = if clocks is some(range) { clock_rng.between(range.least, range.most) } else { 0 }
 
   var queue = Timers()
-  for duty in plan.duties {
+  for done, duty in plan.duties {
+    invariant every other: Frozen<Duty> {
+      queue.queue.count(timer => timer.duty == other)
+        == if other.chore.runs_on(node) { plan.duties[..done].count_of(other) } else { 0 }
+    }
+
+    invariant every timer in queue.queue {
+      0 <= timer.due < timer.duty.chore.period
+        and timer.clock_error == clock_error
+        and if timer.duty.chore.phase is some(given) { timer.phase == given }
+    }
+
     if not duty.chore.runs_on(node) { continue }
     phase = duty.chore.phase else phase_rng.below(duty.chore.period)
     queue.add(Timer(duty, phase, clock_error))
   }
 
   Kernel(queue)
+}
+
+// The node has one timer for each chore that runs on it, and no others. Each is set for the first
+// time that its chore falls due, by the phase and the clock that the scenario gives.
+pub spec fn are_timers_for(job: Scenario, plan: Plan, node: Int, queue: [Timer]) -> Bool {
+  clocks = job.clocks.last_where(line => line.nodes.has(node))
+  (least, most) = if clocks is some(range) { (range.least, range.most) } else { (0, 0) }
+  (every duty: Frozen<Duty> {
+    queue.count(timer => timer.duty == duty)
+      == if duty.chore.runs_on(node) { plan.duties.count_of(duty) } else { 0 }
+  })
+    and every timer in queue {
+      0 <= timer.due < timer.duty.chore.period
+        and timer.phase == (timer.duty.chore.phase else timer.phase)
+        and least <= timer.clock_error <= most
+        and timer.clock_error == queue[0].clock_error
+    }
 }
 
 // Takes every node past its last wait, through the stage's work and up to the stage's wait.
