@@ -1,0 +1,57 @@
+// Says what a node does with each tick, one tick at a time. The simulator jumps between events, and
+// is proved to agree with this. Nothing here is built.
+//
+// A node is described by its `schedule`, which is its timers as they were at tick 0.
+import ./timers { Timer, demand }
+import ./units { max_ticks }
+
+// How many of the ticks before `now` go to chores. A tick does if the runs that have started by
+// then need more than they've had.
+pub spec fn busy_ticks(schedule: [Timer], now: Int) -> Int {
+  if now <= 0 { return 0 }
+  before = busy_ticks(schedule, now - 1)
+  if before < demand(schedule, now) { before + 1 } else { before }
+}
+
+// The rest are free for work or for waiting.
+pub spec fn free_ticks(schedule: [Timer], now: Int) -> Int { now - busy_ticks(schedule, now) }
+
+// When work ends, if it has every free tick from `now` on. Counting stops just past `max_ticks`.
+pub spec fn work_end(schedule: [Timer], now: Int, work: Int) -> Int {
+  decreases max_ticks + 1 - now
+
+  if work <= 0 or now > max_ticks { return now }
+  is_free = free_ticks(schedule, now + 1) > free_ticks(schedule, now)
+  work_end(schedule, now + 1, if is_free { work - 1 } else { work })
+}
+
+// While no run starts, chores take every tick until they've had what they need.
+pub proof fn between_starts(schedule: [Timer], from: Int, to: Int, needed: Int) {
+  require 0 <= from <= to, busy_ticks(schedule, from) <= needed
+  require every tick in from + 1..=to { demand(schedule, tick) == needed }
+  claim busy_ticks(schedule, to) == min(needed, busy_ticks(schedule, from) + to - from)
+}
+
+proof fn free_ticks_rise(schedule: [Timer], from: Int, to: Int) {
+  require from <= to
+  claim free_ticks(schedule, from) <= free_ticks(schedule, to)
+}
+
+// Work ends with the last of the free ticks that it needs.
+pub proof fn work_ends_at(schedule: [Timer], from: Int, work: Int, end: Int) {
+  require from < end <= max_ticks
+  require free_ticks(schedule, end) == free_ticks(schedule, from) + work
+  require free_ticks(schedule, end - 1) < free_ticks(schedule, end)
+  claim work_end(schedule, from, work) == end
+  decreases end - from
+
+  free_ticks_rise(schedule, from, end - 1)
+  if from + 1 < end {
+    work_ends_at(
+      schedule,
+      from + 1,
+      free_ticks(schedule, end) - free_ticks(schedule, from + 1),
+      end,
+    )
+  }
+}
