@@ -6,6 +6,7 @@
 import random
 import ./kernel { Kernel, OutOfTicks }
 import ./scenario { Scenario, Stage }
+import ./timeline { busy_ticks, work_end }
 import ./timers { Run, Timer, Timers }
 import ./units { Length, Ticks }
 import ./windows { Duty, Plan }
@@ -13,30 +14,63 @@ import ./windows { Duty, Plan }
 pub type Cluster {
   pub readonly kernels: List<Kernel>,
   pub readonly arrivals: List<Ticks>,  // when each node reached its latest wait
-  releases: List<Ticks>,               // when it passes that wait
-  next_starts: List<Int>,              // when its next chore starts, packed for a quick scan
-  work_done: Ticks = 0,                // by each node, in all rounds so far
-  interrupted: List<u32>,              // scratch space for run_round
+  releases: List<Ticks>,  // when it passes that wait
+  next_starts: List<Int>,  // when its next chore starts, packed for a quick scan
+  work_done: Ticks = 0,  // by each node, in all rounds so far
+  interrupted: List<u32>,  // scratch space for run_round
+  pub readonly schedules: ProofOnly<List<List<Timer>>>,  // each node's timers at tick 0
 }
   where arrivals.size == kernels.size,
     releases.size == kernels.size,
     next_starts.size == kernels.size,
     interrupted.size == kernels.size
+  claim @schedules.size == @kernels.size
+
+// The cluster is where the timeline says that it should be before this round.
+pub spec fn Cluster.is_before(self, job: Scenario, round: Int) -> Bool {
+  @is_at_a_wait()
+    and @releases == timeline.beginnings(job, @schedules, round)
+    and (round == 0 or @arrivals == timeline.arrivals(job, @schedules, round - 1))
+    and @work_done == timeline.work_before(job, round)
+}
+
+pub spec fn Cluster.is_at_a_wait(self) -> Bool {
+  every node, kernel in @kernels {
+    kernel.schedule == @schedules[node]
+      and can_catch_up(kernel, @work_done, @arrivals[node])
+      and @next_starts[node] == kernel.timers.next_start
+      and @arrivals[node] <= @releases[node]
+  }
+}
+
+// The kernel may be asleep, but it has room for the work that it missed, and has missed no chore.
+spec fn can_catch_up(kernel: Kernel, work_done: Int, arrival: Int) -> Bool {
+  kernel.is_on_schedule()
+    and kernel.backlog == 0
+    and kernel.work_ticks <= work_done
+    and kernel.now + work_done - kernel.work_ticks <= arrival <= kernel.timers.next_start
+}
 
 pub fn Cluster.new(job: Scenario, plan: Plan) -> Cluster {
+  claim result.is_before(job, 0) and result.schedules.size == job.nodes
+  claim every node, schedule in result.schedules { are_timers_for(job, plan, node, schedule) }
+  claim every kernel in result.kernels { kernel.now == 0 }
+
   kernels = List.filled_by(job.nodes, node => boot(job, plan, node))
   Cluster {
     arrivals: List.filled(job.nodes, 0),
     releases: List.filled(job.nodes, 0),
     next_starts: kernels.map(kernel => kernel.timers.next_start),
     interrupted: List.filled(job.nodes, 0),
+    schedules: proof_only(kernels.map(kernel => kernel.schedule)),
     kernels,
   }
 }
 
 // What's drawn at random doesn't depend on the plan, so all plans meet the same clocks and chores.
 fn boot(job: Scenario, plan: Plan, node: Int) -> Kernel {
-  claim are_timers_for(job, plan, node, result.timers.queue)
+  claim are_timers_for(job, plan, node, result.schedule)
+  claim result.is_on_schedule() and result.now == 0 and result.backlog == 0
 
   var clock_rng = random.stream(job.seed, 2 * node)
   var phase_rng = random.stream(job.seed, 2 * node + 1)
@@ -83,6 +117,12 @@ pub spec fn are_timers_for(job: Scenario, plan: Plan, node: Int, queue: [Timer])
 
 // Takes every node past its last wait, through the stage's work and up to the stage's wait.
 pub fn Cluster.run_round(edit self, stage: Stage, on_start: fn(Run)) {
+  proved require @is_at_a_wait()
+  claim @schedules == old @schedules
+  claim if succeeds {
+    @is_at_a_wait() and @work_done == old @work_done + stage.work
+  }
+
   // No node starts this work before it passes the last wait.
   claim if succeeds {
     every node, arrival in @arrivals { arrival >= (old @releases)[node] + stage.work }
@@ -95,9 +135,27 @@ pub fn Cluster.run_round(edit self, stage: Stage, on_start: fn(Run)) {
     }
   }
 
+  // No node is kept at a wait any longer than that, or from its work by anything but chores.
+  claim if succeeds {
+    @arrivals == timeline.after_work(@schedules, old @releases, stage.work)
+      and @releases == timeline.after_wait(stage.wait, @arrivals)
+  }
+
   count = @arrive_undisturbed(stage.work)
+  spec listed = @interrupted[..count]
+  prove every node, kernel in @kernels {
+    if @arrivals[node] <= @next_starts[node] { @has_arrived(node, stage.work) }
+  } by {
+    kernel.works_undisturbed(@releases[node], stage.work)
+  }
+
   for node in @interrupted[..count] { @kernels[node].timers.queue.prefetch(0) }
-  for node in @interrupted[..count] {
+  for done, node in @interrupted[..count] {
+    invariant every at in done..count { @kernels[listed[at]] == (old @kernels)[listed[at]] }
+    invariant every other in 0..@kernels.size {
+      @has_arrived(other, stage.work) or any at in done..count { listed[at] == other }
+    }
+
     edit kernel = @kernels[node]
     kernel.catch_up(@work_done)
     kernel.wait_until(@releases[node], on_start)
@@ -110,11 +168,30 @@ pub fn Cluster.run_round(edit self, stage: Stage, on_start: fn(Run)) {
   stage.wait.release(@arrivals, edit @releases)
 }
 
+// Partway through a round, this node has done the round's work.
+spec fn Cluster.has_arrived(self, node: Int, work: Length) -> Bool {
+  0 <= node < @kernels.size
+    and @kernels[node].schedule == @schedules[node]
+    and can_catch_up(@kernels[node], @work_done + work, @arrivals[node])
+    and @next_starts[node] == @kernels[node].timers.next_start
+    and @arrivals[node] == work_end(@schedules[node], @releases[node], work)
+}
+
 // Sets each arrival as if there were no chores. Lists the nodes for which that's wrong at the start
 // of `interrupted`, and returns their number.
 fn Cluster.arrive_undisturbed(edit self, work: Length) -> Size {
+  claim identical(self, Cluster { ..old self, arrivals: @arrivals, interrupted: @interrupted })
+  claim if succeeds {
+    result <= @interrupted.size
+      and (every node, arrival in @arrivals { arrival == @releases[node] + work })
+      and @lists_interrupted(result, @kernels.size)
+  }
+
   var count: Size = 0
   for node, release in @releases {
+    invariant count <= node and @lists_interrupted(count, node)
+    invariant every seen in 0..node { @arrivals[seen] == @releases[seen] + work }
+
     arrival = Ticks.of(release + work) else fail OutOfTicks {}
     @arrivals[node] = arrival
 
@@ -124,6 +201,17 @@ fn Cluster.arrive_undisturbed(edit self, work: Length) -> Size {
   }
 
   count
+}
+
+// The first `count` entries rise, and include each of the first `nodes` nodes that a chore
+// disturbs.
+spec fn Cluster.lists_interrupted(self, count: Int, nodes: Int) -> Bool {
+  0 <= count <= nodes <= @kernels.size
+    and (every at in 0..count { @interrupted[at] < nodes })
+    and (every at in 0..count, later in at + 1..count { @interrupted[at] < @interrupted[later] })
+    and every node in 0..nodes {
+      @arrivals[node] <= @next_starts[node] or any at in 0..count { @interrupted[at] == node }
+    }
 }
 
 // The node that was last to reach its latest wait.
@@ -136,8 +224,16 @@ pub fn Cluster.last_arrival(self) -> Ticks { @arrivals.max() else panic("a clust
 
 // Has every node wait for the last one, so that all of their ledgers cover the same time.
 pub fn Cluster.finish(edit self, on_start: fn(Run)) {
+  proved require @is_at_a_wait()
   claim if succeeds {
     every kernel in @kernels { kernel.now == (old self).last_arrival() }
+  }
+
+  claim if succeeds {
+    every node, kernel in @kernels {
+      kernel.work_ticks == old @work_done
+        and kernel.chore_ticks == busy_ticks((old @schedules)[node], kernel.now)
+    }
   }
 
   end = @last_arrival()
@@ -148,8 +244,13 @@ pub fn Cluster.finish(edit self, on_start: fn(Run)) {
 }
 
 pub fn job_ticks(job: Scenario, plan: Plan) -> Ticks {
+  claim if succeeds { timeline.ends_at(job, Cluster(job, plan).schedules, result) }
+
   var cluster = Cluster(job, plan)
+  spec schedules = cluster.schedules
   for round in 0..job.rounds() {
+    invariant cluster.is_before(job, round) and cluster.schedules == schedules
+
     cluster.run_round(job.stage_of(round), _ => {})
   }
 

@@ -65,6 +65,20 @@ proof fn quiet_until(schedule: [Timer], rest: Timers, now: Ticks, until: Ticks, 
   timeline.between_starts(schedule, now, until, started)
 }
 
+// Work that no chore disturbs takes no longer than its own ticks.
+pub proof fn Kernel.works_undisturbed(self, release: Ticks, ticks: Length) {
+  require @is_on_schedule(),
+    @backlog == 0,
+    @now <= release,
+    release + ticks <= min(@timers.next_start, max_ticks)
+  claim work_end(@schedule, release, ticks) == release + ticks
+
+  @stays_quiet(release)
+  @stays_quiet(release + ticks - 1)
+  @stays_quiet(release + ticks)
+  timeline.work_ends_at(@schedule, release, ticks, release + ticks)
+}
+
 pub fn Kernel.new(take timers: Timers) -> Kernel {
   require timers.next_start >= 0
   claim result.schedule == timers.queue and result.is_on_schedule()

@@ -2,8 +2,10 @@
 // is proved to agree with this. Nothing here is built.
 //
 // A node is described by its `schedule`, which is its timers as they were at tick 0.
+import ./scenario { Scenario, Stage }
 import ./timers { Timer, demand }
 import ./units { max_ticks }
+import ./waits { Wait }
 
 // How many of the ticks before `now` go to chores. A tick does if the runs that have started by
 // then need more than they've had.
@@ -23,6 +25,55 @@ pub spec fn work_end(schedule: [Timer], now: Int, work: Int) -> Int {
   if work <= 0 or now > max_ticks { return now }
   is_free = free_ticks(schedule, now + 1) > free_ticks(schedule, now)
   work_end(schedule, now + 1, if is_free { work - 1 } else { work })
+}
+
+// When each node reaches a wait, if it began this much work at these times.
+pub spec fn after_work(schedules: [List<Timer>], begun: [Int], work: Int) -> [Int] {
+  claim result.size == schedules.size
+  claim every node in 0..schedules.size {
+    result[node] == work_end(schedules[node], begun.get(node) else 0, work)
+  }
+
+  range_list(0, schedules.size).map(node => work_end(schedules[node], begun.get(node) else 0, work))
+}
+
+// When each node passes a wait, if it arrived at these times.
+pub spec fn after_wait(wait: Wait, arrived: [Int]) -> [Int] {
+  claim result.size == arrived.size
+  claim every node in 0..arrived.size { result[node] == wait.last_arrival(node, arrived) }
+
+  range_list(0, arrived.size).map(node => wait.last_arrival(node, arrived))
+}
+
+pub spec fn stage_in(job: Scenario, round: Int) -> Stage {
+  job.stages[round.floor_mod(job.stages.size)]
+}
+
+// When each node begins a round.
+pub spec fn beginnings(job: Scenario, schedules: [List<Timer>], round: Int) -> [Int] {
+  claim result.size == schedules.size
+
+  if round <= 0 { return schedules.map(_ => 0) }
+  stage = stage_in(job, round - 1)
+  after_wait(stage.wait, after_work(schedules, beginnings(job, schedules, round - 1), stage.work))
+}
+
+// When each node reaches a round's wait.
+pub spec fn arrivals(job: Scenario, schedules: [List<Timer>], round: Int) -> [Int] {
+  claim result.size == schedules.size
+
+  after_work(schedules, beginnings(job, schedules, round), stage_in(job, round).work)
+}
+
+// The job ends when the last node finishes its work.
+pub spec fn ends_at(job: Scenario, schedules: [List<Timer>], end: Int) -> Bool {
+  last = arrivals(job, schedules, job.steps * job.stages.size - 1)
+  last.has(end) and every arrival in last { arrival <= end }
+}
+
+// Each node's work in the rounds before this one.
+pub spec fn work_before(job: Scenario, round: Int) -> Int {
+  if round <= 0 { 0 } else { work_before(job, round - 1) + stage_in(job, round - 1).work }
 }
 
 // While no run starts, chores take every tick until they've had what they need.
