@@ -6,6 +6,8 @@
 import ./cluster { Cluster }
 import ./kernel { Kernel }
 import ./scenario { Scenario }
+import ./timeline
+import ./timers { Timer }
 import ./units { Length, Ticks }
 
 // A chore held up the chain for this long in one round.
@@ -16,9 +18,34 @@ pub data Chain {
   delays: List<Delay>,  // in order of round
 }
 
+// In each round, the chain's node is one that the next had to wait for, and whose arrival let the
+// next go on. A node counts as waiting for itself.
+pub spec fn is_chain(job: Scenario, schedules: [List<Timer>], nodes: [u32]) -> Bool {
+  is_chain_from(job, schedules, nodes, 0)
+}
+
+spec fn is_chain_from(job: Scenario, schedules: [List<Timer>], nodes: [u32], from: Int) -> Bool {
+  nodes.size == job.steps * job.stages.size
+    and (every node in nodes { node < schedules.size })
+    and every round in max(from, 0)..nodes.size - 1 {
+      timeline.stage_in(job, round).wait.requires(nodes[round + 1], nodes[round])
+        and timeline.arrivals(job, schedules, round)[nodes[round]]
+          == timeline.beginnings(job, schedules, round + 1)[nodes[round + 1]]
+    }
+}
+
 // The cluster as it was before every `interval` rounds. Tracing needs each round's arrivals, last
 // first. Keeping them all would take gigabytes, so they're replayed from here, a piece at a time.
 pub type Checkpoints { interval: Int, saved: List<Cluster> }
+
+// There's a checkpoint for each piece of this many rounds.
+pub spec fn Checkpoints.cover(self, job: Scenario, schedules: [List<Timer>], rounds: Int) -> Bool {
+  @interval > 0
+    and (@saved.size - 1) * @interval < rounds <= @saved.size * @interval
+    and every index, machine in @saved {
+      machine.schedules == schedules and machine.is_before(job, index * @interval)
+    }
+}
 
 // A checkpoint takes about as much memory as this many rounds' arrivals.
 const checkpoint_cost = 36
@@ -33,26 +60,62 @@ pub fn Checkpoints.offer(edit self, round: Int, machine: Cluster) {
   if round % @interval == 0 { @saved.push(machine) }
 }
 
-pub fn Checkpoints.trace(take self, job: Scenario, last_node: Int) -> Chain {
+pub fn Checkpoints.trace(
+  take self,
+  job: Scenario,
+  last_node: Int,
+  schedules: ProofOnly<List<List<Timer>>>,
+) -> Chain {
+  proved require @cover(job, schedules, job.steps * job.stages.size),
+    schedules.size == job.nodes,
+    0 <= last_node < job.nodes
+  claim if succeeds {
+    is_chain(job, schedules, result.nodes) and result.nodes.last() == last_node
+  }
+
   fresh_kernels = copy @saved[0].kernels
-  nodes = @follow_back(job, last_node)
-  Chain { delays: find_delays(job, fresh_kernels, nodes), nodes }
+  nodes = @follow_back(job, last_node, schedules)
+  Chain { delays: find_delays(job, fresh_kernels, nodes, schedules), nodes }
 }
 
-fn Checkpoints.follow_back(edit self, job: Scenario, last_node: Int) -> List<u32> {
+fn Checkpoints.follow_back(
+  edit self,
+  job: Scenario,
+  last_node: Int,
+  schedules: ProofOnly<List<List<Timer>>>,
+) -> List<u32> {
+  proved require @cover(job, schedules, job.steps * job.stages.size),
+    schedules.size == job.nodes,
+    0 <= last_node < job.nodes
+  claim if succeeds {
+    is_chain(job, schedules, result) and result.last() == last_node
+  }
+
   last_round = job.rounds() - 1
   var nodes = List.filled(job.rounds(), u32(last_node)), arrivals = List<Ticks>()
   for index in reverse 0..@saved.size {
+    invariant @interval == old @interval and @saved == (old @saved)[..index] and arrivals.is_empty()
+    invariant is_chain_from(job, schedules, nodes, index * @interval)
+      and nodes[last_round] == last_node
+
     var machine = @saved.remove(index)
     first = index * @interval
     end = min(first + @interval, last_round)
+    prove 0 <= first <= last_round
     for round in first..end {
+      invariant machine.schedules == schedules and machine.is_before(job, round)
+      invariant arrivals == joined_arrivals(job, schedules, first, round)
+
       machine.run_round(job.stage_of(round), _ => {})
       arrivals.extend(machine.arrivals)
     }
 
     for round in reverse first..end {
+      invariant arrivals == joined_arrivals(job, schedules, first, round)
+      invariant is_chain_from(job, schedules, nodes, round) and nodes[last_round] == last_node
+
       wait = job.stage_of(round).wait
+      prove arrivals.last_items(job.nodes) == timeline.arrivals(job, schedules, round)
       nodes[round] = u32(wait.last_to_arrive(nodes[round + 1], arrivals.last_items(job.nodes)))
       arrivals.truncate(arrivals.size - job.nodes)
     }
@@ -61,11 +124,28 @@ fn Checkpoints.follow_back(edit self, job: Scenario, last_node: Int) -> List<u32
   nodes
 }
 
+// The arrivals of the rounds from `first` up to `end`, one round after another.
+spec fn joined_arrivals(job: Scenario, schedules: [List<Timer>], first: Int, end: Int) -> [Int] {
+  decreases end - first
+
+  if end <= first { return [] }
+  joined_arrivals(job, schedules, first, end - 1) + timeline.arrivals(job, schedules, end - 1)
+}
+
 // A node's chores run at the same times whatever the job does, so the chain can be run again
 // without the rest of the cluster.
-fn find_delays(job: Scenario, take kernels: List<Kernel>, nodes: [u32]) -> List<Delay> {
+fn find_delays(
+  job: Scenario,
+  take kernels: List<Kernel>,
+  nodes: [u32],
+  schedules: ProofOnly<List<List<Timer>>>,
+) -> List<Delay> {
+  proved require is_chain(job, schedules, nodes), are_ready(kernels, schedules, 0)
+
   var delays = List<Delay>(), release: Ticks = 0, charges = List.filled(job.chores.size, 0)
   for round, node in nodes {
+    invariant are_ready(kernels, schedules, release)
+
     charge_round(edit kernels[node], release, job.stage_of(round).work, edit charges)
     release = kernels[node].now
     for chore, edit ticks in charges {
@@ -77,9 +157,28 @@ fn find_delays(job: Scenario, take kernels: List<Kernel>, nodes: [u32]) -> List<
   delays
 }
 
+// Any of these kernels could begin a round at `release`.
+spec fn are_ready(kernels: [Kernel], schedules: [List<Timer>], release: Int) -> Bool {
+  kernels.size == schedules.size and every node, kernel in kernels {
+    kernel.schedule == schedules[node]
+      and kernel.is_on_schedule()
+      and kernel.backlog == 0
+      and kernel.now <= release
+  }
+}
+
 // Charges each chore for the ticks that it takes after the release. Chores that overlap are charged
 // as if each had its turn in the order that they started.
 fn charge_round(edit node: Kernel, release: Ticks, work: Length, edit charges: [Int]) {
+  proved require node.is_on_schedule(), node.backlog == 0
+  claim if succeeds {
+    node.schedule == old node.schedule
+      and node.is_on_schedule()
+      and node.backlog == 0
+      and node.now == timeline.work_end(node.schedule, release, work)
+      and node.now >= release + work
+  }
+
   var busy_until = 0
   node.wait_until(release, run => {
     busy_until = max(busy_until, run.start) + run.length

@@ -71,5 +71,6 @@ test "the chain doesn't depend on how far apart the checkpoints are" (seed: Int)
     machine.run_round(job.stage_of(round), _ => {})
   }
 
-  expect checkpoints.trace(job, machine.last_node()) == outcome.measure(job, plan).chain
+  expect checkpoints.trace(job, machine.last_node(), machine.schedules)
+    == outcome.measure(job, plan).chain
 }

@@ -30,7 +30,11 @@ pub type Cluster {
 pub spec fn Cluster.is_before(self, job: Scenario, round: Int) -> Bool {
   @is_at_a_wait()
     and @releases == timeline.beginnings(job, @schedules, round)
-    and (round == 0 or @arrivals == timeline.arrivals(job, @schedules, round - 1))
+    and if round == 0 {
+      every arrival in @arrivals { arrival == 0 }
+    } else {
+      @arrivals == timeline.arrivals(job, @schedules, round - 1)
+    }
     and @work_done == timeline.work_before(job, round)
 }
 
@@ -54,7 +58,6 @@ spec fn can_catch_up(kernel: Kernel, work_done: Int, arrival: Int) -> Bool {
 pub fn Cluster.new(job: Scenario, plan: Plan) -> Cluster {
   claim result.is_before(job, 0) and result.schedules.size == job.nodes
   claim every node, schedule in result.schedules { are_timers_for(job, plan, node, schedule) }
-  claim every kernel in result.kernels { kernel.now == 0 }
 
   kernels = List.filled_by(job.nodes, node => boot(job, plan, node))
   Cluster {

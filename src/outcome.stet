@@ -2,6 +2,7 @@
 import ./chain { Chain, Checkpoints }
 import ./cluster { Cluster }
 import ./scenario { Scenario }
+import ./timeline
 import ./timers { Run }
 import ./units { Ticks }
 import ./windows { Plan }
@@ -32,13 +33,36 @@ pub fn measure(job: Scenario, plan: Plan) -> Outcome {
     }
   }
 
+  // The job's time is the timeline's, and so is each tick's column.
+  claim if succeeds {
+    timeline.ends_at(job, Cluster(job, plan).schedules, result.job_ticks)
+  }
+
+  claim if succeeds {
+    every node, ledger in result.ledgers {
+      ledger.work == job.steps * job.stages.sum(stage => stage.work)
+        and ledger.chores
+          == timeline.busy_ticks(Cluster(job, plan).schedules[node], result.job_ticks)
+    }
+  }
+
+  // The chain passes only between nodes that waited for each other.
+  claim if succeeds {
+    chain.is_chain(job, Cluster(job, plan).schedules, result.chain.nodes)
+  }
+
   var machine = Cluster(job, plan), tallies = List.filled(job.chores.size, Tally {})
   var checkpoints = Checkpoints(job)
+  schedules = machine.schedules
   for round in 0..job.rounds() {
+    invariant machine.schedules == schedules and machine.is_before(job, round)
+    invariant checkpoints.cover(job, schedules, round)
+
     checkpoints.offer(round, machine)
     machine.run_round(job.stage_of(round), run => tallies[run.chore].count(run))
   }
 
+  proof timeline.work_of_steps(job, job.steps)
   job_ticks = machine.last_arrival()
   machine.finish(run => tallies[run.chore].count(run))
   for kernel in machine.kernels {
@@ -53,7 +77,12 @@ pub fn measure(job: Scenario, plan: Plan) -> Outcome {
     waiting: kernel.waiting_ticks,
   })
 
-  Outcome { job_ticks, ledgers, tallies, chain: checkpoints.trace(job, machine.last_node()) }
+  Outcome {
+    job_ticks,
+    ledgers,
+    tallies,
+    chain: checkpoints.trace(job, machine.last_node(), schedules),
+  }
 }
 
 fn Tally.count(edit self, run: Run) {

@@ -106,3 +106,24 @@ pub proof fn work_ends_at(schedule: [Timer], from: Int, work: Int, end: Int) {
     )
   }
 }
+
+pub proof fn work_of_steps(job: Scenario, steps: Int) {
+  require steps >= 0
+  claim work_before(job, steps * job.stages.size) == steps * job.stages.sum(stage => stage.work)
+
+  if steps > 0 {
+    work_of_steps(job, steps - 1)
+    work_in_step(job, steps - 1, job.stages.size)
+  }
+}
+
+proof fn work_in_step(job: Scenario, step: Int, stages: Int) {
+  require step >= 0, 0 <= stages <= job.stages.size
+  claim work_before(job, step * job.stages.size + stages)
+    == work_before(job, step * job.stages.size) + job.stages[..stages].sum(stage => stage.work)
+
+  if stages > 0 {
+    work_in_step(job, step, stages - 1)
+    index_splits(step, stages - 1, job.stages.size)
+  }
+}
