@@ -73,6 +73,10 @@ pub fn Checkpoints.trace(
     is_chain(job, schedules, result.nodes) and result.nodes.last() == last_node
   }
 
+  claim if succeeds {
+    result.delays.sum(delay => delay.ticks) == delay_at_end(job, schedules, last_node)
+  }
+
   fresh_kernels = copy @saved[0].kernels
   nodes = @follow_back(job, last_node, schedules)
   Chain { delays: find_delays(job, fresh_kernels, nodes, schedules), nodes }
@@ -141,20 +145,44 @@ fn find_delays(
   schedules: ProofOnly<List<List<Timer>>>,
 ) -> List<Delay> {
   proved require is_chain(job, schedules, nodes), are_ready(kernels, schedules, 0)
+  claim if succeeds {
+    result.sum(delay => delay.ticks) == delay_at_end(job, schedules, nodes[nodes.size - 1])
+  }
 
   var delays = List<Delay>(), release: Ticks = 0, charges = List.filled(job.chores.size, 0)
   for round, node in nodes {
-    invariant are_ready(kernels, schedules, release)
+    invariant are_ready(kernels, schedules, release) and every ticks in charges { ticks == 0 }
+    invariant release
+      == if round == 0 {
+        0
+      } else {
+        timeline.arrivals(job, schedules, round - 1)[nodes[round - 1]]
+      }
+
+    invariant delays.sum(delay => delay.ticks) == release - timeline.work_before(job, round)
+
+    prove release == timeline.beginnings(job, schedules, round)[node]
 
     charge_round(edit kernels[node], release, job.stage_of(round).work, edit charges)
     release = kernels[node].now
+    spec total = delays.sum(delay => delay.ticks) + charges.sum()
     for chore, edit ticks in charges {
+      invariant delays.sum(delay => delay.ticks) + charges.sum() == total
+      invariant every at, left in charges { left >= 0 and (at >= chore or left == 0) }
+
       if ticks > 0 { delays.push(Delay { round, chore, ticks }) }
       ticks = 0
     }
   }
 
   delays
+}
+
+// How much later a node finishes the job than it would with no chores.
+pub spec fn delay_at_end(job: Scenario, schedules: [List<Timer>], node: Int) -> Int {
+  rounds = job.steps * job.stages.size
+  (timeline.arrivals(job, schedules, rounds - 1).get(node) else 0)
+    - timeline.work_before(job, rounds)
 }
 
 // Any of these kernels could begin a round at `release`.
@@ -170,7 +198,10 @@ spec fn are_ready(kernels: [Kernel], schedules: [List<Timer>], release: Int) -> 
 // Charges each chore for the ticks that it takes after the release. Chores that overlap are charged
 // as if each had its turn in the order that they started.
 fn charge_round(edit node: Kernel, release: Ticks, work: Length, edit charges: [Int]) {
-  proved require node.is_on_schedule(), node.backlog == 0
+  proved require node.is_on_schedule(),
+    node.backlog == 0,
+    node.now <= release,
+    every ticks in charges { ticks == 0 }
   claim if succeeds {
     node.schedule == old node.schedule
       and node.is_on_schedule()
@@ -179,13 +210,34 @@ fn charge_round(edit node: Kernel, release: Ticks, work: Length, edit charges: [
       and node.now >= release + work
   }
 
-  var busy_until = 0
-  node.wait_until(release, run => {
-    busy_until = max(busy_until, run.start) + run.length
-    if busy_until > release { charges[run.chore] += min(run.length, busy_until - release) }
-  })
+  // Each tick by which the work ends late is charged once.
+  claim if succeeds { charges.sum() == node.now - release - work }
 
-  node.work(work, run => { charges[run.chore] += run.length })
+  claim if succeeds {
+    every ticks in charges { ticks >= 0 }
+  }
+
+  while node.timers.next_start < release {
+    invariant node.schedule == old node.schedule and node.is_on_schedule() and node.now <= release
+    invariant charges.sum() == max(node.now + node.backlog - release, 0)
+    invariant every ticks in charges { ticks >= 0 }
+
+    run = node.wait_for_run()
+    overrun = node.now + node.backlog - release
+    if overrun > 0 { charges[run.chore] += min(run.length, overrun) }
+  }
+
+  node.wait_until(release, _ => {})
+  prove charges.sum() == node.backlog
+
+  // This follows the `end` in Kernel.work, which the invariant can't name.
+  spec var end = release + node.backlog + work
+  node.work(work, run => {
+    invariant charges.sum() == end - release - work and every ticks in charges { ticks >= 0 }
+
+    spec end += run.length
+    charges[run.chore] += run.length
+  })
 }
 
 pub fn Chain.ticks_lost_to(self, chore: Int) -> Int {

@@ -152,13 +152,21 @@ pub inline fn Kernel.wait_until(edit self, release: Ticks, on_start: fn(Run)) {
   while @timers.next_start < release {
     invariant @is_on_schedule() and @schedule == old @schedule
 
-    @idle_until(@timers.next_start)
-    run = @timers.fire()
-    @backlog = Ticks.of(@backlog + run.length) else fail OutOfTicks {}
-    on_start(run)
+    on_start(@wait_for_run())
   }
 
   @idle_until(release)
+}
+
+// Waits until the next run starts, and returns it.
+pub inline fn Kernel.wait_for_run(edit self) -> Run {
+  proved require @is_on_schedule(), @timers.next_start <= max_ticks
+  claim @schedule == old @schedule and if succeeds { @is_on_schedule() }
+
+  @idle_until(@timers.next_start)
+  run = @timers.fire()
+  @backlog = Ticks.of(@backlog + run.length) else fail OutOfTicks {}
+  run
 }
 
 inline fn Kernel.idle_until(edit self, tick: Ticks) {

@@ -51,6 +51,11 @@ pub fn measure(job: Scenario, plan: Plan) -> Outcome {
     chain.is_chain(job, Cluster(job, plan).schedules, result.chain.nodes)
   }
 
+  // The ticks blamed on chores add up to exactly the job's delay.
+  claim if succeeds {
+    result.chain.delays.sum(delay => delay.ticks) == result.job_ticks - job.ideal_ticks()
+  }
+
   var machine = Cluster(job, plan), tallies = List.filled(job.chores.size, Tally {})
   var checkpoints = Checkpoints(job)
   schedules = machine.schedules
