@@ -21,6 +21,20 @@ data Options {
 Options is cli.Cli { file as "FILE", spacing as "--spacing TICKS" }
 
 fn study(take job: Scenario, fixed_spacing: Length?) -> Report {
+  // Windows that the command chooses never make the job slower, and no trial beats them.
+  claim if succeeds and fixed_spacing is none {
+    result.aligned.job_ticks <= result.scattered.job_ticks
+      and every trial in result.trials { result.aligned.job_ticks <= trial.job_ticks }
+  }
+
+  // The two outcomes are of the same job, with no windows and with the plan that's reported.
+  claim if succeeds {
+    result.job == old job
+      and result.plan == windows.plan(result.job.chores, fixed_spacing else result.plan.spacing)
+      and result.scattered == outcome.measure(result.job, windows.plan(result.job.chores, none))
+      and result.aligned == outcome.measure(result.job, result.plan)
+  }
+
   trials = if fixed_spacing is none { search.try_spacings(job) } else { List<Trial>() }
   plan = windows.plan(job.chores, fixed_spacing else search.fastest(trials).spacing)
   (scattered, aligned) = parallel.both_complete(

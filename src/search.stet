@@ -2,17 +2,26 @@
 // little room, so it simulates the spacing that's best for each chore and takes the fastest.
 import parallel
 import ./chores { Chore }
-import ./cluster
+import ./cluster { Cluster }
 import ./scenario { Scenario }
+import ./timeline
 import ./units { Length, Ticks }
 import ./windows
 
 // How long the job takes with one spacing, or with no windows.
 pub data Trial { spacing: Length?, job_ticks: Ticks }
 
+// Its time is the job's time under its spacing.
+pub spec fn Trial.is_true_of(self, job: Scenario) -> Bool {
+  timeline.ends_at(job, Cluster(job, windows.plan(job.chores, @spacing)).schedules, @job_ticks)
+}
+
 // The first trial has no windows, and the rest are in rising order of spacing.
 pub fn try_spacings(job: Scenario) -> List<Trial> {
   claim if succeeds { result.size > 0 and result[0].spacing is none }
+  claim if succeeds {
+    every trial in result { trial.is_true_of(job) }
+  }
 
   spacings = candidates(job.chores)
   times =
