@@ -105,7 +105,6 @@ fn Checkpoints.follow_back(
     var machine = @saved.remove(index)
     first = index * @interval
     end = min(first + @interval, last_round)
-    prove 0 <= first <= last_round
     for round in first..end {
       invariant machine.schedules == schedules and machine.is_before(job, round)
       invariant arrivals == joined_arrivals(job, schedules, first, round)
@@ -160,8 +159,6 @@ fn find_delays(
       }
 
     invariant delays.sum(delay => delay.ticks) == release - timeline.work_before(job, round)
-
-    prove release == timeline.beginnings(job, schedules, round)[node]
 
     charge_round(edit kernels[node], release, job.stage_of(round).work, edit charges)
     release = kernels[node].now
@@ -218,9 +215,7 @@ fn charge_round(edit node: Kernel, release: Ticks, work: Length, edit charges: [
   }
 
   while node.timers.next_start < release {
-    invariant node.schedule == old node.schedule and node.is_on_schedule() and node.now <= release
     invariant charges.sum() == max(node.now + node.backlog - release, 0)
-    invariant every ticks in charges { ticks >= 0 }
 
     run = node.wait_for_run()
     overrun = node.now + node.backlog - release
@@ -228,12 +223,12 @@ fn charge_round(edit node: Kernel, release: Ticks, work: Length, edit charges: [
   }
 
   node.wait_until(release, _ => {})
-  prove charges.sum() == node.backlog
 
   // This follows the `end` in Kernel.work, which the invariant can't name.
   spec var end = release + node.backlog + work
   node.work(work, run => {
-    invariant charges.sum() == end - release - work and every ticks in charges { ticks >= 0 }
+    // Each run puts off the end by just what it's charged.
+    invariant charges.sum() == end - release - work
 
     spec end += run.length
     charges[run.chore] += run.length

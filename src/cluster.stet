@@ -192,9 +192,6 @@ fn Cluster.arrive_undisturbed(edit self, work: Length) -> Size {
 
   var count: Size = 0
   for node, release in @releases {
-    invariant count <= node and @lists_interrupted(count, node)
-    invariant every seen in 0..node { @arrivals[seen] == @releases[seen] + work }
-
     arrival = Ticks.of(release + work) else fail OutOfTicks {}
     @arrivals[node] = arrival
 

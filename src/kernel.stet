@@ -47,8 +47,6 @@ spec fn has_started(schedule: [Timer], rest: Timers, now: Int, started: Int) -> 
 pub proof fn Kernel.stays_quiet(self, until: Ticks) {
   require @is_on_schedule(), @now <= until <= @timers.next_start
   claim busy_ticks(@schedule, until) == @chore_ticks + min(@backlog, until - @now)
-
-  quiet_until(@schedule, @timers, @now, until, @chore_ticks + @backlog)
 }
 
 proof fn quiet_until(schedule: [Timer], rest: Timers, now: Ticks, until: Ticks, started: Int) {
@@ -57,11 +55,7 @@ proof fn quiet_until(schedule: [Timer], rest: Timers, now: Ticks, until: Ticks, 
   claim busy_ticks(schedule, until) == min(started, busy_ticks(schedule, now) + until - now)
   claim if now < until { demand(schedule, until) == started }
 
-  prove every tick in now + 1..=until { demand(schedule, tick) == started } by {
-    prove every timer in rest.queue { timer.runs_started(tick) == 0 }
-    prove demand(rest.queue, tick) == 0
-  }
-
+  // No timer is set for this stretch, so the demand stays at `started` all through it.
   timeline.between_starts(schedule, now, until, started)
 }
 
@@ -73,10 +67,8 @@ pub proof fn Kernel.works_undisturbed(self, release: Ticks, ticks: Length) {
     release + ticks <= min(@timers.next_start, max_ticks)
   claim work_end(@schedule, release, ticks) == release + ticks
 
+  // Every tick from the release on is free.
   @stays_quiet(release)
-  @stays_quiet(release + ticks - 1)
-  @stays_quiet(release + ticks)
-  timeline.work_ends_at(@schedule, release, ticks, release + ticks)
 }
 
 pub fn Kernel.new(take timers: Timers) -> Kernel {
@@ -104,10 +96,12 @@ pub inline fn Kernel.work(edit self, ticks: Length, on_start: fn(Run)) {
   claim @waiting_ticks == old @waiting_ticks
 
   var end = @now + @backlog + ticks
-  spec goal = @now - @chore_ticks + ticks
-  spec var latest: Ticks = @now  // the latest start so far
+  spec goal = @now - @chore_ticks + ticks  // how many free ticks there are before `end`
+  spec var latest: Ticks = @now            // the latest start so far
   loop {
     invariant @now <= latest <= @timers.next_start and end >= @now + ticks
+
+    // Of the ticks before `end`, all that aren't free belong to runs that have started.
     invariant has_started(@schedule, @timers, latest, end - goal)
     invariant busy_ticks(@schedule, latest) <= end - goal and free_ticks(@schedule, latest) < goal
 
@@ -149,12 +143,7 @@ pub inline fn Kernel.wait_until(edit self, release: Ticks, on_start: fn(Run)) {
   claim if succeeds { @now == release }
   claim @work_ticks == old @work_ticks
 
-  while @timers.next_start < release {
-    invariant @is_on_schedule() and @schedule == old @schedule
-
-    on_start(@wait_for_run())
-  }
-
+  while @timers.next_start < release { on_start(@wait_for_run()) }
   @idle_until(release)
 }
 

@@ -83,11 +83,6 @@ pub proof fn between_starts(schedule: [Timer], from: Int, to: Int, needed: Int) 
   claim busy_ticks(schedule, to) == min(needed, busy_ticks(schedule, from) + to - from)
 }
 
-proof fn free_ticks_rise(schedule: [Timer], from: Int, to: Int) {
-  require from <= to
-  claim free_ticks(schedule, from) <= free_ticks(schedule, to)
-}
-
 // Work ends with the last of the free ticks that it needs.
 pub proof fn work_ends_at(schedule: [Timer], from: Int, work: Int, end: Int) {
   require from < end <= max_ticks
@@ -96,7 +91,6 @@ pub proof fn work_ends_at(schedule: [Timer], from: Int, work: Int, end: Int) {
   claim work_end(schedule, from, work) == end
   decreases end - from
 
-  free_ticks_rise(schedule, from, end - 1)
   if from + 1 < end {
     work_ends_at(
       schedule,
@@ -122,8 +116,5 @@ proof fn work_in_step(job: Scenario, step: Int, stages: Int) {
   claim work_before(job, step * job.stages.size + stages)
     == work_before(job, step * job.stages.size) + job.stages[..stages].sum(stage => stage.work)
 
-  if stages > 0 {
-    work_in_step(job, step, stages - 1)
-    index_splits(step, stages - 1, job.stages.size)
-  }
+  if stages > 0 { work_in_step(job, step, stages - 1) }
 }

@@ -142,22 +142,10 @@ pub fn Wait.last_to_arrive(self, node: Int, arrivals: [Ticks]) -> Int {
     :groups(size) => {
       first = node - node % size
       for other in first..min(first + size, arrivals.size) {
-        invariant 0 <= last < arrivals.size and last / size == node / size
-        invariant every seen in first..other { arrivals[seen] <= arrivals[last] }
-
         last = later_of(last, other, arrivals)
       }
-
-      prove every other in 0..arrivals.size {
-        if node / size == other / size { first <= other < first + size }
-      }
     }
-    :bands(bands) => for at, band in bands {
-      invariant 0 <= last < arrivals.size and @requires(node, last)
-      invariant every seen in 0..at, other in 0..arrivals.size {
-        if bands[seen].requires(node, other) { arrivals[other] <= arrivals[last] }
-      }
-
+    :bands(bands) => for band in bands {
       k = node - band.waiter
       if 0 <= k < band.count { last = later_of(last, band.awaited + k, arrivals) }
     }

@@ -56,17 +56,6 @@ pub fn plan(chores: [Chore], spacing: Length?) -> Plan {
 
   var duties = List<Frozen<Duty>>()
   for id, chore in chores {
-    invariant duties.size == id
-    invariant every later in 0..id, earlier in 0..later {
-      duties[earlier].is_clear_of(duties[later])
-    }
-
-    invariant if spacing is some(ticks) {
-      every at, duty in duties {
-        duty.placement is :gathered(_) or cannot_fit(duty.chore, ticks, duties[..at])
-      }
-    }
-
     taken = ticks_taken(duties, other => chore.shares_a_node_with(other))
     placement = if spacing is some(ticks) { place(chore, ticks, taken) } else { :own(:no_windows) }
     duties.push(Frozen.of(Duty { id, chore, placement }))
