@@ -51,6 +51,13 @@ pub fn measure(job: Scenario, plan: Plan) -> Outcome {
     chain.is_chain(job, Cluster(job, plan).schedules, result.chain.nodes)
   }
 
+  // It ends on a node that's last to finish.
+  claim if succeeds {
+    result.chain.nodes.last() is some(last)
+      and chain.delay_at_end(job, Cluster(job, plan).schedules, last)
+        == result.job_ticks - job.ideal_ticks()
+  }
+
   // The ticks blamed on chores add up to exactly the job's delay.
   claim if succeeds {
     result.chain.delays.sum(delay => delay.ticks) == result.job_ticks - job.ideal_ticks()
