@@ -75,16 +75,32 @@ That example takes 3 seconds and 110 MB on four cores. With 64,000 nodes it take
 
 ## What's proved
 
-- No chore's timer is set before it's due or beyond its allowance, and no kernel's time passes a timer's start. An allowance limits the start alone: chores that overlap share the processor, and so end later.
-- A chore that isn't gathered starts exactly when it's due, and one is gathered only if it can wait for its slot.
-- Each node's work, chores and waiting add up to exactly the job's time.
-- No node passes a wait before its required neighbors arrive. Working out the neighbors from a grid's shape is only tested.
-- The spacing that's chosen is the fastest of those tried, and having no windows is one of them.
+src/timeline.stet says what each node does with each tick, one tick at a time. The simulator, which jumps between events, is proved to give the same job time and the same ticks for each node, on a cluster and a job of any size. The rules below are numbered as in NOTES.md.
+
+1. Each node gets one timer for each of its chores. No run starts before it's due or beyond its allowance, and none is skipped: a node does no work until every run that should have started has had its whole length. An allowance limits the start alone: chores that overlap share the processor, and so end later.
+2. A chore is gathered if and only if it fits, as NOTES.md defines that, and one that isn't starts exactly when it's due. By a node's own clock, every use of a slot lies inside a window, and no two slots on that node overlap.
+3. Each node's work is exactly the job's, its chores are exactly the ticks that they took, and the rest of the job's time is waiting.
+4. A node passes a wait on the very tick that the last of its required neighbors arrives, and from then on only chores keep it from its work.
+5. The delays on the chain add up to exactly the job's delay. The chain ends on a node that's last to finish, and at each wait it comes from a required neighbor whose arrival ended that wait, or stays on its node.
+6. The time found for each spacing is the job's time under that spacing. When the command chooses, the aligned job is no slower than the scattered one, or than any spacing that it tried.
+
+The proofs begin with a scenario that has been read, and end with the numbers that are handed to the report. They cover runs that finish, and not one that's refused, panics or runs out of memory.
 
 ## What's only tested
 
-- On generated small clusters, a plain simulator that goes tick by tick gives the same job time, the same ticks for each node and the same start for every run. That covers giving each node its timers, skipping no run, and keeping no node at a wait too long.
-- The blame adds up to the delay, and the chain is right on cases worked by hand.
-- Laying out slots, reading the scenario and writing the report.
+A second simulator, src/model.tests, is written from NOTES.md and shares no code with the first. It lays out its own slots, goes tick by tick and traces its own chain. They're compared on generated scenarios with drawn phases and clocks, of up to 90 nodes for 6 steps, or 6 nodes for 120. That checks the timeline itself, and also:
 
-It's checked at run time that no chore started during work that a kernel slept through, and that no number overflows.
+- which chore and step each delay is blamed on, and which node the chain takes at a tie
+- the counts of runs and of pending runs, and the longest postponement
+- that each slot begins as early as the rule in NOTES.md lets it
+- the printed rows of spacings, nodes and delays, with their routes
+
+Other tests cover:
+
+- working out a grid's neighbors from its shape, for up to 4x4x4
+- that drawn phases and clock errors are well spread, and the same under every spacing
+- which spacings are tried, and which wins a tie
+- reading the scenario, refusing one that's overloaded or too long, and the rest of the report
+- the sums in the built program's report on 8,000 nodes
+
+It's checked at run time that no number overflows, and that no index is out of range.
