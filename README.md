@@ -84,7 +84,7 @@ src/timeline.stet says what each node does with each tick, one tick at a time. T
 5. The delays on the chain add up to exactly the job's delay. The chain ends on a node that's last to finish, and at each wait it comes from a required neighbor whose arrival ended that wait, or stays on its node.
 6. The time found for each spacing is the job's time under that spacing. When the command chooses, the aligned job is no slower than the scattered one, or than any spacing that it tried.
 
-The proofs begin with a scenario that has been read, and end with the numbers that are handed to the report. They cover runs that finish, and not one that's refused, panics or runs out of memory.
+The proofs begin with a scenario that has been read, and end with the numbers that are handed to the report. They cover runs that finish, and not one that's refused, panics or runs out of memory. They take `Chore.runs_on` as the meaning of `on`, and a wait's bands as the meaning of a grid.
 
 ## What's only tested
 

@@ -165,6 +165,8 @@ fn find_delays(
     spec total = delays.sum(delay => delay.ticks) + charges.sum()
     for chore, edit ticks in charges {
       invariant delays.sum(delay => delay.ticks) + charges.sum() == total
+
+      // The charges that have become delays are cleared for the next round.
       invariant every at, left in charges { left >= 0 and (at >= chore or left == 0) }
 
       if ticks > 0 { delays.push(Delay { round, chore, ticks }) }
@@ -215,6 +217,7 @@ fn charge_round(edit node: Kernel, release: Ticks, work: Length, edit charges: [
   }
 
   while node.timers.next_start < release {
+    // What's charged so far is the part of the backlog that will outlast the wait.
     invariant charges.sum() == max(node.now + node.backlog - release, 0)
 
     run = node.wait_for_run()
