@@ -92,6 +92,20 @@ fn rows_after(heading: Str, output: Str) -> List<Text> {
   rest[..rest.find("") else rest.size].map(line => line.replace(",", "").words().list().join(" "))
 }
 
+test "a run that's postponed past the job's end has used some of its allowance" with scenarios {
+  // It's due at tick 1, the job ends at 100, and its slot comes at 1,000.
+  input = """
+    nodes 1
+    steps 1
+    work 100 wait all
+    chore flush period 1000 length 50 allowance 999 phase 1
+    """
+  with_tool(() => {
+    expect rows_after("most used", run_command("-", input: input).stdout)
+      == ["flush 999 999 0 1 slot at +0 every 1000"]
+  })
+}
+
 fn model_chain_rows(job: Scenario, nodes: [model.Node]) -> List<Text> {
   path = model.chain(job, nodes)
   delays = model.delays(job, nodes)
