@@ -124,6 +124,25 @@ fn model_chain_rows(job: Scenario, nodes: [model.Node]) -> List<Text> {
   rows
 }
 
+fn model_schedule_rows(job: Scenario, spacing: Int?) -> List<Text> {
+  (end, nodes) = model.run(job, spacing)
+  slots = model.lay_out(job, spacing)
+  var rows = List<Text>()
+  for id, tally in model.tallies(job, spacing, end, nodes) {
+    chore = job.chores[id]
+    counts = "{tally.longest_postponement} {tally.started} {tally.pending}"
+    schedule = if slots[id] is some(slot) {
+      "slot at +{slot.offset} every {slot.stride}"
+    } else {
+      "its own"
+    }
+
+    rows.push("{chore.name} {chore.allowance} {counts} {schedule}")
+  }
+
+  rows
+}
+
 test "the report prints the model's numbers, under the fastest spacing that it lists" (seed: Int) {
   var rng = random.new(seed)
   job = samples.scenario(each(samples.Shape.all), edit rng)
@@ -139,6 +158,10 @@ test "the report prints the model's numbers, under the fastest spacing that it l
       "{label} {times[i]}{if i == best { " chosen" } else { "" }}"
     })
   }
+
+  // The reason for a chore's own schedule follows a colon.
+  expect rows_after("most used", output).map(row => "{row.cut(':').0}")
+    == model_schedule_rows(job, spacings[best])
 
   ledger_rows = rows_after("elapsed", output)
   expect ledger_rows.size == 2 * job.nodes

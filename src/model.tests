@@ -143,6 +143,32 @@ fn spend_tick(job: Scenario, tick: Int, edit node: Node) {
   }
 }
 
+// What became of the runs of one chore that fell due during the job.
+pub data Tally { started: Int, pending: Int, longest_postponement: Int }
+
+// Returns each chore's tally, from a finished run. The kernels tick on after the job, to see when
+// its pending runs start.
+pub fn tallies(job: Scenario, spacing: Int?, end: Int, take nodes: List<Node>) -> List<Tally> {
+  slots = lay_out(job, spacing)
+  for edit node in nodes {
+    var tick = end
+    while node.pending.any(((_, due)) => due < end) {
+      start_chores(job, slots, tick, edit node)
+      tick += 1
+    }
+  }
+
+  all_runs = nodes.flat_map(node => node.runs)
+  List.filled_by(job.chores.size, id => {
+    runs = all_runs.filter(((_, chore, due)) => chore == id and due < end)
+    Tally {
+      started: runs.count(((start, _, _)) => start < end),
+      pending: runs.count(((start, _, _)) => start >= end),
+      longest_postponement: runs.map(((start, _, due)) => start - due).max() else 0,
+    }
+  })
+}
+
 // Returns the chain's node in each round, from the nodes of a finished run.
 pub fn chain(job: Scenario, nodes: [Node]) -> List<Int> {
   rounds = job.steps * job.stages.size

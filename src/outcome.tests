@@ -15,14 +15,11 @@ test "the ledgers and tallies are the model's" (seed: Int) {
   expect measured.job_ticks == end
   expect measured.ledgers
     == nodes.map(node => Ledger { work: node.work, chores: node.chores, waiting: node.waiting })
-  for id, tally in measured.tallies {
-    runs = nodes.flat_map(node => node.runs).filter(((_, chore, _)) => chore == id)
-    expect tally == Tally {
-      started: runs.size,
-      pending: nodes.sum(node => node.pending.count(((chore, _)) => chore == id)),
-      longest_postponement: runs.map(((start, _, due)) => start - due).max() else 0,
-    }
-  }
+  expect measured.tallies == model.tallies(job, spacing, end, nodes).map(tally => Tally {
+    started: tally.started,
+    pending: tally.pending,
+    longest_postponement: tally.longest_postponement,
+  })
 }
 
 // The proofs are about jobs that aren't refused, so this checks where refusing begins.
