@@ -69,7 +69,7 @@ This is part of the report on examples/plasma.txt:
      117  monitor  2,500  195 > 1562
      154  monitor  2,500  68
 
-The job's *delay* is its time beyond what it would take with no chores. Its *chain* leads back from the last node to finish, through the neighbor that ended each wait. Only chores on that chain are blamed, and their ticks add up to the delay. Removing one may gain less than its share, since another chain can take over. *Most used* is a chore's longest postponement, and *pending* counts runs that were postponed past the job's end.
+The job's *delay* is its time beyond what it would take with no chores. Its *chain* leads back from the last node to finish, through the neighbor that ended each wait. Only chores on that chain are blamed, and their ticks add up to the delay. Removing one may gain less than its share, since another chain can take over. *Pending* counts runs that were postponed past the job's end, and *most used* is the longest postponement of any run, including those.
 
 That example takes 3 seconds and 110 MB on four cores. With 64,000 nodes it takes 85 seconds and 1.5 GB. The time grows with nodes times waits, the chores' runs and the spacings tried, and not with the number of ticks.
 

@@ -3,7 +3,7 @@ import ./chain { Chain, Checkpoints }
 import ./cluster { Cluster }
 import ./scenario { Scenario }
 import ./timeline
-import ./timers { Run }
+import ./timers { Run, Timer }
 import ./units { Ticks }
 import ./windows { Plan }
 
@@ -13,8 +13,8 @@ pub data Ledger { work: Ticks, chores: Ticks, waiting: Ticks }
 // What became of one chore's runs, on all nodes.
 pub data Tally {
   started: Int = 0,
-  pending: Int = 0,  // were due before the job ended, and were postponed past its end
-  longest_postponement: Int = 0,
+  pending: Int = 0,               // were due before the job ended, and were postponed past its end
+  longest_postponement: Int = 0,  // of any run, started or pending
 }
 
 pub data Outcome {
@@ -79,7 +79,7 @@ pub fn measure(job: Scenario, plan: Plan) -> Outcome {
   machine.finish(run => tallies[run.chore].count(run))
   for kernel in machine.kernels {
     for timer in kernel.timers.queue {
-      if timer.due < job_ticks { tallies[timer.duty.id].pending += 1 }
+      if timer.due < job_ticks { tallies[timer.duty.id].count_pending(timer) }
     }
   }
 
@@ -100,4 +100,9 @@ pub fn measure(job: Scenario, plan: Plan) -> Outcome {
 fn Tally.count(edit self, run: Run) {
   @started += 1
   @longest_postponement = max(@longest_postponement, run.start - run.due)
+}
+
+fn Tally.count_pending(edit self, timer: Timer) {
+  @pending += 1
+  @longest_postponement = max(@longest_postponement, timer.start - timer.due)
 }
