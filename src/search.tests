@@ -25,3 +25,12 @@ test "windows aren't used where they gain nothing" {
   expect fastest(trials_of("chore a period 110 length 10 allowance 110 phase 0"))
     == Trial { spacing: none, job_ticks: 1100 }
 }
+
+test "a long chore on one node doesn't keep the others' chores out of the window" {
+  trials = trials_of("""
+    chore log period 1000 length 60 allowance 100 on 0
+    chore balance period 1000 length 1 allowance 100
+    chore flush period 1000 length 40 allowance 100 on 1-49
+    """)
+  expect 2 * fastest(trials).job_ticks < trials[0].job_ticks
+}

@@ -46,14 +46,21 @@ test "chores with no node in common use the same ticks of a window" {
     == [0, 0, 4, 0, 8].map(offset => Placement.gathered(Slot { stride: 10, offset }))
 }
 
-test "a slot follows the last one on its nodes, and doesn't go back to fill a gap" {
+test "a chore takes a gap before an earlier chore's slot, if it's long enough" {
   listed = [(0, 0), (0, 1), (1, 1)].map(((first, last)) => Chore {
     ..chore(50, 4, 19),
     nodes: NodeRange { first: u32(first), last: u32(last) },
   })
 
-  expect plan(listed, 12).duties[2].placement == :gathered(Slot { stride: 12, offset: 8 })
-  expect plan(listed, 11).duties[2].placement == :own(:no_room)
+  // Node 1 is free from +0 to +4, and from +8 on.
+  expect plan(listed, 11).duties[2].placement == :gathered(Slot { stride: 11, offset: 0 })
+  expect plan(listed, 12).duties[2].placement == :gathered(Slot { stride: 12, offset: 0 })
+  expect plan(listed, 12).width == 8
+
+  var longer = listed
+  longer[2].length = 5
+  expect plan(longer, 12).duties[2].placement == :own(:no_room)
+  expect plan(longer, 13).duties[2].placement == :gathered(Slot { stride: 13, offset: 8 })
 }
 
 test "the slots are the model's, at every spacing" (seed: Int) {
