@@ -71,10 +71,13 @@ pub data Slot { offset: Int, stride: Int }
 // Returns each chore's slot, or none if it keeps its own schedule.
 pub fn lay_out(job: Scenario, spacing: Int?) -> List<Slot?> {
   window = spacing else return job.chores.map(_ => none)
-  var slots = List<Slot?>(), taken = List.filled(job.nodes, 0)
+
+  // the node and offset of each tick in a slot
+  var slots = List<Slot?>(), taken = Set<(Int, Int)>()
   for chore in job.chores {
     hosts = ids(job).filter(id => is_host(id, chore))
-    offset = hosts.map(id => taken[id]).max() else panic("a chore runs somewhere")
+    var offset = 0
+    while ticks_of(hosts, offset, chore.length).any(tick => taken.has(tick)) { offset += 1 }
     var stride = 0
     while stride + window - 1 <= chore.allowance and stride + window <= chore.period {
       stride += window
@@ -86,10 +89,14 @@ pub fn lay_out(job: Scenario, spacing: Int?) -> List<Slot?> {
     }
 
     slots.push(Slot { offset, stride })
-    for id in hosts { taken[id] = offset + chore.length }
+    taken.extend(ticks_of(hosts, offset, chore.length))
   }
 
   slots
+}
+
+fn ticks_of(hosts: [Int], offset: Int, length: Int) -> List<(Int, Int)> {
+  hosts.flat_map(id => List.filled_by(length, tick => (id, offset + tick)))
 }
 
 fn is_host(id: Int, chore: Chore) -> Bool {

@@ -75,7 +75,7 @@ fn any_clocks(nodes: Int, edit rng: Rng) -> Clocks {
   Clocks { nodes: any_range(nodes, edit rng), least, most }
 }
 
-fn any_range(nodes: Int, edit rng: Rng) -> NodeRange {
+pub fn any_range(nodes: Int, edit rng: Rng) -> NodeRange {
   (a, b) = (u32(rng.below(nodes)), u32(rng.below(nodes)))
   NodeRange { first: min(a, b), last: max(a, b) }
 }

@@ -47,10 +47,14 @@ pub fn plan(chores: [Chore], spacing: Length?) -> Plan {
     result.duties[earlier].is_clear_of(result.duties[later])
   }
 
-  // Each chore that fits is gathered.
+  // A chore that could have a slot anywhere in a window is gathered, there or earlier.
   claim if spacing is some(ticks) {
     every id, duty in result.duties {
-      duty.placement is :gathered(_) or cannot_fit(duty.chore, ticks, result.duties[..id])
+      every offset: Ticks {
+        if fits_at(duty.chore, ticks, offset, result.duties[..id]) {
+          duty.placement is :gathered(slot) and slot.offset <= offset
+        }
+      }
     }
   }
 
@@ -77,15 +81,21 @@ spec fn Duty.is_clear_of(self, later: Duty) -> Bool {
   not later.chore.shares_a_node_with(@chore) or ours.offset + @chore.length <= theirs.offset
 }
 
-spec fn cannot_fit(chore: Chore, spacing: Length, earlier: [Frozen<Duty>]) -> Bool {
-  chore.allowance < spacing - 1
-    or chore.period < spacing
-    or chore.length > spacing
-    or any duty in earlier {
-      duty.placement is :gathered(slot)
-        and chore.shares_a_node_with(duty.chore)
-        and slot.offset + duty.chore.length + chore.length > spacing
-    }
+// Every run of the chore could wait for a slot at this offset, which would end before the next
+// window and overlap none of the others.
+spec fn fits_at(chore: Chore, spacing: Length, offset: Int, others: [Frozen<Duty>]) -> Bool {
+  spacing - 1 <= chore.allowance
+    and spacing <= chore.period
+    and offset + chore.length <= spacing
+    and every other in others { other.leaves_room_for(chore, offset) }
+}
+
+// Its slot, if it has one, is on other nodes or at other ticks than this chore's would be.
+spec fn Duty.leaves_room_for(self, chore: Chore, offset: Int) -> Bool {
+  :gathered(slot) = @placement else return true
+  not chore.shares_a_node_with(@chore)
+    or slot.offset + @chore.length <= offset
+    or offset + chore.length <= slot.offset
 }
 
 // How far into a window the slots reach, among the chores that count.

@@ -1,6 +1,7 @@
 import random
 import ./model
 import ./samples
+import ./scenario { Scenario }
 import ./units { NodeRange }
 
 fn chore(period: Length, length: Length, allowance: Ticks) -> Chore {
@@ -63,15 +64,30 @@ test "a chore takes a gap before an earlier chore's slot, if it's long enough" {
   expect plan(longer, 13).duties[2].placement == :gathered(Slot { stride: 13, offset: 8 })
 }
 
+fn slots_of(planned: Plan) -> List<model.Slot?> {
+  planned.duties.map(duty => match duty.placement {
+    :gathered(slot) => some(model.Slot { offset: slot.offset, stride: slot.stride })
+    :own(_) => none
+  })
+}
+
 test "the slots are the model's, at every spacing" (seed: Int) {
   var rng = random.new(seed)
   job = samples.scenario(:busy, edit rng)
   for spacing in 1..45 {
-    slots = plan(job.chores, spacing).duties.map(duty => match duty.placement {
-      :gathered(slot) => some(model.Slot { offset: slot.offset, stride: slot.stride })
-      :own(_) => none
-    })
-
-    expect slots == model.lay_out(job, spacing)
+    expect slots_of(plan(job.chores, spacing)) == model.lay_out(job, spacing)
   }
+}
+
+// Gaps only arise among several chores on different nodes, which few whole scenarios have.
+test "the slots are the model's in a crowded window" (seed: Int) {
+  var rng = random.new(seed)
+  job = samples.scenario(:busy, edit rng)
+  crowd = List.filled_by(12, _ => Chore {
+    ..chore(50, rng.between(1, 6), 49),
+    nodes: samples.any_range(job.nodes, edit rng),
+  })
+
+  spacing = rng.between(1, 50)
+  expect slots_of(plan(crowd, spacing)) == model.lay_out(Scenario { ..job, chores: crowd }, spacing)
 }
