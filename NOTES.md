@@ -4,7 +4,7 @@
 - **What happens when two chores overlap on one node?** If one had to queue, two chores with no allowance could not both be on time. So each starts on its own tick and they share the processor, which holds up the node for the sum of their lengths. An allowance limits when a chore starts, and not when it ends.
 - **Is a clock error an offset or a drift?** It's taken as a fixed offset, such as time synchronization leaves behind. A kernel doesn't know its error, so it opens its windows early or late by that much.
 - **Does a whole chore fit a window, or each run of it?** The whole chore. It's gathered only if every run would fit, whenever it fell due.
-- **Should a chore take a gap between earlier slots?** It doesn't. Take chores of length 4 on node 0, on nodes 0-1 and on node 1, in that order. Their slots are at +0, +4 and +8, so with a spacing of 11 the third has "no room", though node 1 is free from +0 to +4. Listing it earlier gathers it.
+- **Which chore should give way when a window is full?** The one that's listed later, however much it delays the job. Slots aren't moved to make room either, so a chore may have "no room" in one order and fit in another. The alternative is to simulate several orders.
 
 ## Rules that must always hold
 1. No chore starts before it's due, is postponed beyond its allowance, or is skipped.
@@ -15,8 +15,8 @@
 6. Windows that the command chooses never make the job slower.
 
 ## Other rules
-- A chore fits if its allowance is at least the spacing less one tick, its period is at least the spacing, and its slot ends before the next window opens.
-- Slots are given out in the file's order. Each begins where the last one on any of its nodes ends, so chores with no node in common may use the same ticks.
+- A chore fits if its allowance is at least the spacing less one tick, its period is at least the spacing, and its nodes are all free of other slots for its whole length, before the next window opens.
+- Slots are given out in the file's order. Each takes the earliest ticks that are free on all of its nodes, even between other slots, so chores with no node in common may use the same ticks.
 - A gathered chore uses every nth window, for the largest n that its allowance and its period permit. Postponing a run doesn't move the next one's due time.
 - The spacing that a chore suggests is the smaller of its allowance and its period, or its period if the allowance is one tick short of that. Other spacings aren't tried, and may be better. A tie goes to no windows, and then to the closer spacing.
 - The job starts at tick 0 on all nodes, with no chore running or owed. It ends when the last node finishes its work, and the others count as waiting until then.

@@ -78,7 +78,7 @@ That example takes 3 seconds and 110 MB on four cores. With 64,000 nodes it take
 src/timeline.stet says what each node does with each tick, one tick at a time. The simulator, which jumps between events, is proved to give the same job time and the same ticks for each node, on a cluster and a job of any size. The rules below are numbered as in NOTES.md.
 
 1. Each node gets one timer for each of its chores. No run starts before it's due or beyond its allowance, and none is skipped: a node does no work until every run that should have started has had its whole length. An allowance limits the start alone: chores that overlap share the processor, and so end later.
-2. A chore is gathered if and only if it fits, as NOTES.md defines that, and one that isn't starts exactly when it's due. By a node's own clock, every use of a slot lies inside a window, and no two slots on that node overlap.
+2. A chore is gathered if and only if it fits, as NOTES.md defines that, and gets the earliest slot that's free. One that isn't gathered starts exactly when it's due. By a node's own clock, every use of a slot lies inside a window, and no two slots on that node overlap.
 3. Each node's work is exactly the job's, its chores are exactly the ticks that they took, and the rest of the job's time is waiting.
 4. A node passes a wait on the very tick that the last of its required neighbors arrives, and from then on only chores keep it from its work.
 5. The delays on the chain add up to exactly the job's delay. The chain ends on a node that's last to finish, and at each wait it comes from a required neighbor whose arrival ended that wait, or stays on its node.
@@ -92,8 +92,7 @@ A second simulator, src/model.tests, is written from NOTES.md and shares no code
 
 - which chore and step each delay is blamed on, and which node the chain takes at a tie
 - the counts of runs and of pending runs, and the longest postponement
-- that each slot begins as early as the rule in NOTES.md lets it
-- the printed rows of spacings, nodes and delays, with their routes
+- the printed rows of spacings, chores, nodes and delays, with their routes
 
 Other tests cover:
 

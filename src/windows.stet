@@ -33,7 +33,8 @@ pub data Plan {
   duties: List<Frozen<Duty>>,
 }
 
-// Gives out slots in the order of the chores. Those with no node in common run side by side.
+// Gives each chore in turn the earliest slot that's free on its nodes. Those with no node in common
+// run side by side.
 pub fn plan(chores: [Chore], spacing: Length?) -> Plan {
   // Every chore is in the plan, just as it was given.
   claim result.duties.size == chores.size
@@ -60,12 +61,16 @@ pub fn plan(chores: [Chore], spacing: Length?) -> Plan {
 
   var duties = List<Frozen<Duty>>()
   for id, chore in chores {
-    taken = ticks_taken(duties, other => chore.shares_a_node_with(other))
-    placement = if spacing is some(ticks) { place(chore, ticks, taken) } else { :own(:no_windows) }
+    placement = if spacing is some(ticks) {
+      place(chore, ticks, first_opening(chore, duties))
+    } else {
+      :own(:no_windows)
+    }
+
     duties.push(Frozen.of(Duty { id, chore, placement }))
   }
 
-  Plan { spacing, width: ticks_taken(duties, _ => true), duties }
+  Plan { spacing, width: window_width(duties), duties }
 }
 
 // Every use of its slot, if it has one, is inside a window. No use has to hold two runs.
@@ -75,10 +80,12 @@ pub spec fn Duty.is_in_windows(self, spacing: Length?) -> Bool {
   slot.stride % ticks == 0 and slot.offset + @chore.length <= ticks and slot.stride <= @chore.period
 }
 
-// If both chores have slots on some node, this one's ends before the other's begins.
-spec fn Duty.is_clear_of(self, later: Duty) -> Bool {
-  (:gathered(ours), :gathered(theirs)) = (@placement, later.placement) else return true
-  not later.chore.shares_a_node_with(@chore) or ours.offset + @chore.length <= theirs.offset
+// If both chores have slots on some node, one ends before the other begins.
+spec fn Duty.is_clear_of(self, other: Duty) -> Bool {
+  (:gathered(ours), :gathered(theirs)) = (@placement, other.placement) else return true
+  not other.chore.shares_a_node_with(@chore)
+    or ours.offset + @chore.length <= theirs.offset
+    or theirs.offset + other.chore.length <= ours.offset
 }
 
 // Every run of the chore could wait for a slot at this offset, which would end before the next
@@ -98,38 +105,58 @@ spec fn Duty.leaves_room_for(self, chore: Chore, offset: Int) -> Bool {
     or offset + chore.length <= slot.offset
 }
 
-// How far into a window the slots reach, among the chores that count.
-fn ticks_taken(duties: [Frozen<Duty>], counts: fn(Chore) -> Bool) -> Ticks {
-  claim every duty in duties {
-    if duty.placement is :gathered(slot) and counts(duty.chore) {
-      slot.offset + duty.chore.length <= result
+// The earliest offset at which the chore would overlap no slot on its nodes.
+fn first_opening(chore: Chore, duties: [Frozen<Duty>]) -> Ticks {
+  claim every duty in duties { duty.leaves_room_for(chore, result) }
+  claim every earlier in 0..result {
+    any duty in duties { not duty.leaves_room_for(chore, earlier) }
+  }
+
+  // The slots aren't in order, so moving past one may run into another that was clear before.
+  var offset: Ticks = 0
+  loop {
+    tried = offset
+    for done, duty in duties {
+      invariant offset >= tried
+      invariant offset > tried
+        or every other in duties[..done] { other.leaves_room_for(chore, tried) }
+
+      :gathered(slot) = duty.placement else continue
+      end = slot.offset + duty.chore.length
+      overlaps = offset < end and slot.offset < offset + chore.length
+      if overlaps and chore.shares_a_node_with(duty.chore) { offset = end }
     }
+
+    if offset == tried { return offset }
+  }
+}
+
+// How far into a window the slots reach.
+fn window_width(duties: [Frozen<Duty>]) -> Ticks {
+  claim every duty in duties {
+    if duty.placement is :gathered(slot) { slot.offset + duty.chore.length <= result }
   }
 
   claim result == 0 or any duty in duties {
-    duty.placement is :gathered(slot)
-      and counts(duty.chore)
-      and slot.offset + duty.chore.length == result
+    duty.placement is :gathered(slot) and slot.offset + duty.chore.length == result
   }
 
   var end: Ticks = 0
   for duty in duties {
-    if duty.placement is :gathered(slot) and counts(duty.chore) {
-      end = max(end, slot.offset + duty.chore.length)
-    }
+    if duty.placement is :gathered(slot) { end = max(end, slot.offset + duty.chore.length) }
   }
 
   end
 }
 
-// Finds a slot for a chore, in windows whose first `taken` ticks belong to others.
-fn place(chore: Chore, spacing: Length, taken: Ticks) -> Placement {
+// Gives a chore the slot at this offset, if it can use it.
+fn place(chore: Chore, spacing: Length, offset: Ticks) -> Placement {
   claim (result is :gathered(_))
     == (spacing - 1 <= chore.allowance
       and spacing <= chore.period
-      and taken + chore.length <= spacing)
+      and offset + chore.length <= spacing)
   claim if result is :gathered(slot) {
-    slot.offset == taken and slot.stride - 1 <= chore.allowance and slot.stride <= chore.period
+    slot.offset == offset and slot.stride - 1 <= chore.allowance and slot.stride <= chore.period
   }
 
   // It uses every nth window, for the largest n that it can.
@@ -139,8 +166,8 @@ fn place(chore: Chore, spacing: Length, taken: Ticks) -> Placement {
 
   if chore.allowance < spacing - 1 { return :own(:short_allowance) }
   if chore.period < spacing { return :own(:short_period) }  // A slot holds only one run.
-  if taken + chore.length > spacing { return :own(:no_room) }
+  if offset + chore.length > spacing { return :own(:no_room) }
 
   longest_stride = min(chore.allowance + 1, chore.period)
-  :gathered(Slot { stride: longest_stride - longest_stride % spacing, offset: taken })
+  :gathered(Slot { stride: longest_stride - longest_stride % spacing, offset })
 }
