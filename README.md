@@ -78,11 +78,11 @@ That example takes 3 seconds and 110 MB on four cores. With 64,000 nodes it take
 src/timeline.stet says what each node does with each tick, one tick at a time. The simulator, which jumps between events, is proved to give the same job time and the same ticks for each node, on a cluster and a job of any size. The rules below are numbered as in NOTES.md.
 
 1. Each node gets one timer for each of its chores. No run starts before it's due or beyond its allowance, and none is skipped: a node does no work until every run that should have started has had its whole length. An allowance limits the start alone: chores that overlap share the processor, and so end later.
-2. A chore is gathered if and only if it fits, as NOTES.md defines that, and gets the earliest slot that's free. One that isn't gathered starts exactly when it's due. By a node's own clock, every use of a slot lies inside a window, and no two slots on that node overlap.
+2. A chore is gathered if and only if it fits, as NOTES.md defines that, and gets the earliest slot that's free. One that isn't gathered starts exactly when it's due, and the reason given for it is true. By a node's own clock, every use of a slot lies inside a window of the width that's reported, and no two slots on that node overlap.
 3. Each node's work is exactly the job's, its chores are exactly the ticks that they took, and the rest of the job's time is waiting.
 4. A node passes a wait on the very tick that the last of its required neighbors arrives, and from then on only chores keep it from its work.
 5. The delays on the chain add up to exactly the job's delay. The chain ends on a node that's last to finish, and at each wait it comes from a required neighbor whose arrival ended that wait, or stays on its node.
-6. The time found for each spacing is the job's time under that spacing. When the command chooses, the aligned job is no slower than the scattered one, or than any spacing that it tried.
+6. The time reported for each spacing is the job's time under that spacing. When the command chooses, the aligned job is no slower than the scattered one, or than any spacing that it tried.
 
 The proofs begin with a scenario that has been read, and end with the numbers that are handed to the report. They cover runs that finish, and not one that's refused, panics or runs out of memory. They take `Chore.runs_on` as the meaning of `on`, and a wait's bands as the meaning of a grid.
 

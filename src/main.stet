@@ -27,6 +27,12 @@ fn study(take job: Scenario, fixed_spacing: Length?) -> Report {
       and every trial in result.trials { result.aligned.job_ticks <= trial.job_ticks }
   }
 
+  // The trials that are reported are the ones that were run, and their times are right.
+  claim if succeeds and fixed_spacing is none {
+    result.trials == search.try_spacings(result.job)
+      and every trial in result.trials { trial.is_true_of(result.job) }
+  }
+
   // The two outcomes are of the same job, with no windows and with the plan that's reported.
   claim if succeeds {
     result.job == old job

@@ -43,6 +43,15 @@ pub fn plan(chores: [Chore], spacing: Length?) -> Plan {
   claim result.spacing == spacing
   claim every duty in result.duties { duty.is_in_windows(spacing) }
 
+  // The window that's reported holds every slot, and closes as the last one ends.
+  claim every duty in result.duties {
+    if duty.placement is :gathered(slot) { slot.offset + duty.chore.length <= result.width }
+  }
+
+  claim result.width == 0 or any duty in result.duties {
+    duty.placement is :gathered(slot) and slot.offset + duty.chore.length == result.width
+  }
+
   // No two slots overlap on any node.
   claim every later in 0..chores.size, earlier in 0..later {
     result.duties[earlier].is_clear_of(result.duties[later])
@@ -57,6 +66,11 @@ pub fn plan(chores: [Chore], spacing: Length?) -> Plan {
         }
       }
     }
+  }
+
+  // The reason that's given for leaving a chore out is true.
+  claim every duty in result.duties {
+    if duty.placement is :own(misfit) { misfit.is_true_of(duty.chore, spacing, result.duties) }
   }
 
   var duties = List<Frozen<Duty>>()
@@ -95,6 +109,18 @@ spec fn fits_at(chore: Chore, spacing: Length, offset: Int, others: [Frozen<Duty
     and spacing <= chore.period
     and offset + chore.length <= spacing
     and every other in others { other.leaves_room_for(chore, offset) }
+}
+
+spec fn Misfit.is_true_of(self, chore: Chore, spacing: Length?, duties: [Frozen<Duty>]) -> Bool {
+  ticks = spacing else return self is :no_windows
+  match self {
+    :no_windows => false
+    :short_allowance => chore.allowance < ticks - 1
+    :short_period => chore.period < ticks
+    :no_room => every offset in 0..=ticks - chore.length {
+      any duty in duties { not duty.leaves_room_for(chore, offset) }
+    }
+  }
 }
 
 // Its slot, if it has one, is on other nodes or at other ticks than this chore's would be.
