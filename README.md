@@ -6,7 +6,7 @@ A parallel job waits for its slowest node at every step, so brief kernel chores 
     tmp/lineup examples/plasma.txt
     tmp/lineup examples/line.txt --spacing 30 --chain --nodes
 
-`--spacing TICKS` sets how often a window opens. Without it, `lineup` simulates one spacing for each chore, and also no windows, and takes the fastest. `--chain` lists every delay in full, and `--nodes` lists each node's ticks. The file `-` is standard input. The exit code is 1 for an invalid scenario, 2 for a bad option or an unreadable file, and 3 for lost output.
+`--spacing TICKS` sets how often a window opens. Without it, `lineup` simulates one spacing for each chore, and also no windows, and takes the fastest. `--chain` lists every delay in full, and `--nodes` lists each node's ticks. The file `-` is standard input. The exit code is 1 for an invalid scenario, 2 for a bad option or an unreadable file, 3 for lost output, and 102 if memory runs out. A closed pipe ends it quietly with 141.
 
 ## The scenario
 
@@ -71,7 +71,7 @@ This is part of the report on examples/plasma.txt:
 
 The job's *delay* is its time beyond what it would take with no chores. Its *chain* leads back from the last node to finish, through the neighbor that ended each wait. Only chores on that chain are blamed, and their ticks add up to the delay. Removing one may gain less than its share, since another chain can take over. *Pending* counts runs that were postponed past the job's end, and *most used* is the longest postponement of any run, including those.
 
-That example takes 3 seconds and 110 MB on four cores. With 64,000 nodes it takes 85 seconds and 1.5 GB. The time grows with nodes times waits, the chores' runs and the spacings tried, and not with the number of ticks.
+That example takes 3 seconds and 110 MB on four cores. With 64,000 nodes it takes 85 seconds and 1.5 GB. The time grows with nodes times waits, the chores' runs and the spacings tried, and not with the number of ticks. Setting up each spacing also takes time for nodes times `chore` and `clock` lines, and for chores squared, so 64,000 `clock` lines add some 4 seconds. The chain takes memory for each wait and each delay: ten million of each need 800 MB.
 
 ## What's proved
 
