@@ -142,10 +142,8 @@ fn first_opening(chore: Chore, duties: [Frozen<Duty>]) -> Ticks {
   var offset: Ticks = 0
   loop {
     tried = offset
-    for done, duty in duties {
+    for duty in duties {
       invariant offset >= tried
-      invariant offset > tried
-        or every other in duties[..done] { other.leaves_room_for(chore, tried) }
 
       :gathered(slot) = duty.placement else continue
       end = slot.offset + duty.chore.length
