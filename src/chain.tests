@@ -7,7 +7,7 @@ import ./windows
 
 fn chain_of(text: Str) -> Chain {
   job = parser.parse(text)
-  outcome.measure(job, windows.plan(job.chores, none)).chain
+  outcome.measure(job, windows.plan(job.chores, [])).chain
 }
 
 test "a delay travels one neighbor a round, and only counts if it reaches the end" {
@@ -42,7 +42,7 @@ test "chores that outlast a wait are blamed only for what's left" {
 test "the blame adds up to the job's delay" (seed: Int) {
   var rng = random.new(seed)
   job = Scenario { ..samples.scenario(:busy, edit rng), steps: rng.between(1, 100) }
-  measured = outcome.measure(job, windows.plan(job.chores, rng.between(1, 20)))
+  measured = outcome.measure(job, windows.plan(job.chores, samples.spacings_up_to(20, edit rng)))
   chain = measured.chain
   expect chain.delays.sum(delay => delay.ticks) == measured.job_ticks - job.ideal_ticks()
   expect chain.delays.all(delay => job.chores[delay.chore].runs_on(chain.nodes[delay.round]))
@@ -51,9 +51,9 @@ test "the blame adds up to the job's delay" (seed: Int) {
 test "the chain and its blame are the model's" (seed: Int) {
   var rng = random.new(seed)
   job = samples.scenario(each(samples.Shape.all), edit rng)
-  spacing = samples.spacing(edit rng)
-  (_, nodes) = model.run(job, spacing)
-  chain = outcome.measure(job, windows.plan(job.chores, spacing)).chain
+  spacings = samples.spacings(edit rng)
+  (_, nodes) = model.run(job, spacings)
+  chain = outcome.measure(job, windows.plan(job.chores, spacings)).chain
 
   expect chain.nodes.map(node => Int(node)) == model.chain(job, nodes)
   expect chain.delays.map(delay => (delay.round, Int(delay.chore), delay.ticks))
@@ -63,7 +63,7 @@ test "the chain and its blame are the model's" (seed: Int) {
 test "the chain doesn't depend on how far apart the checkpoints are" (seed: Int) {
   var rng = random.new(seed)
   job = samples.scenario(:busy, edit rng)
-  plan = windows.plan(job.chores, rng.between(1, 20))
+  plan = windows.plan(job.chores, samples.spacings_up_to(20, edit rng))
   var machine = Cluster(job, plan)
   var checkpoints = Checkpoints { interval: rng.between(1, 5), saved: [] }
   for round in 0..job.rounds() {

@@ -7,9 +7,9 @@ import ./units { NodeRange }
 test "jumping between events agrees with going tick by tick" (seed: Int) {
   var rng = random.new(seed)
   job = samples.scenario(each(samples.Shape.all), edit rng)
-  spacing = samples.spacing(edit rng)
-  plan = windows.plan(job.chores, spacing)
-  (end, nodes) = model.run(job, spacing)
+  spacings = samples.spacings(edit rng)
+  plan = windows.plan(job.chores, spacings)
+  (end, nodes) = model.run(job, spacings)
 
   var cluster = Cluster(job, plan), runs = List<Run>()
   for round in 0..job.rounds() {
@@ -47,17 +47,17 @@ test "clock errors cover their range, and a later one replaces an earlier" {
     Clocks { nodes: NodeRange { first: 1, last: 199 }, least: -2, most: 2 },
     Clocks { nodes: NodeRange { first: 1, last: 1 }, least: 30, most: 30 },
   ])
-  due = due_times(job, windows.plan(job.chores, none))
+  due = due_times(job, windows.plan(job.chores, []))
   expect due[..2] == [50, 20]
   expect Set.of(due[2..]) == Set.of([48, 49, 50, 51, 52])
 }
 
 test "random phases depend on the node and the seed, and not on the plan" {
   job = with_one_chore(none, [])
-  scattered = windows.plan(job.chores, none)
+  scattered = windows.plan(job.chores, [])
   due = due_times(job, scattered)
   expect Set.of(due).size > 70
-  expect due == due_times(job, windows.plan(job.chores, 100))
+  expect due == due_times(job, windows.plan(job.chores, [100]))
   expect due != due_times(Scenario { ..job, seed: 1 }, scattered)
 }
 
@@ -69,7 +69,7 @@ test "a node's clock error and each of its phases are drawn apart" {
     chores: [Chore { ..drawn, phase: 0 }, drawn, drawn],
   }
 
-  kernels = Cluster(job, windows.plan(job.chores, none)).kernels
+  kernels = Cluster(job, windows.plan(job.chores, [])).kernels
   due = kernels.map(
     each => each.timers.queue.sorted_by(timer => timer.duty.id).map(timer => timer.due)
   )
@@ -86,5 +86,5 @@ test "a node whose kernel is asleep can't pass the last tick" {
     ],
   }
 
-  expect job_ticks(job, windows.plan([], none)) fails OutOfTicks {}
+  expect job_ticks(job, windows.plan([], [])) fails OutOfTicks {}
 }

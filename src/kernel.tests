@@ -5,7 +5,7 @@ import ./windows
 fn kernel_with(runs: [(Ticks, Length)]) -> Kernel {
   listed = runs.map(((_, length)) => Chore { name: "chore", period: 100, length, allowance: 0 })
   var queue = Timers()
-  for id, duty in windows.plan(listed, none).duties { queue.add(timers.Timer(duty, runs[id].0, 0)) }
+  for id, duty in windows.plan(listed, []).duties { queue.add(timers.Timer(duty, runs[id].0, 0)) }
   Kernel(queue)
 }
 

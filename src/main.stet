@@ -8,7 +8,7 @@ import ./report { Detail, Report }
 import ./scenario { Scenario }
 import ./search { Trial }
 import ./units { Length, max_ticks }
-import ./windows
+import ./windows { Spacings }
 
 // Gathers a cluster's kernel chores into shared windows, and reports the time that a job recovers.
 data Options {
@@ -20,15 +20,15 @@ data Options {
 
 Options is cli.Cli { file as "FILE", spacing as "--spacing TICKS" }
 
-fn study(take job: Scenario, fixed_spacing: Length?) -> Report {
+fn study(take job: Scenario, fixed_spacings: Spacings?) -> Report {
   // Windows that the command chooses never make the job slower, and no trial beats them.
-  claim if succeeds and fixed_spacing is none {
+  claim if succeeds and fixed_spacings is none {
     result.aligned.job_ticks <= result.scattered.job_ticks
       and every trial in result.trials { result.aligned.job_ticks <= trial.job_ticks }
   }
 
   // The trials that are reported are the ones that were run, and their times are right.
-  claim if succeeds and fixed_spacing is none {
+  claim if succeeds and fixed_spacings is none {
     result.trials == search.try_spacings(result.job)
       and every trial in result.trials { trial.is_true_of(result.job) }
   }
@@ -36,15 +36,15 @@ fn study(take job: Scenario, fixed_spacing: Length?) -> Report {
   // The two outcomes are of the same job, with no windows and with the plan that's reported.
   claim if succeeds {
     result.job == old job
-      and result.plan == windows.plan(result.job.chores, fixed_spacing else result.plan.spacing)
-      and result.scattered == outcome.measure(result.job, windows.plan(result.job.chores, none))
+      and result.plan == windows.plan(result.job.chores, fixed_spacings else result.plan.spacings)
+      and result.scattered == outcome.measure(result.job, windows.plan(result.job.chores, []))
       and result.aligned == outcome.measure(result.job, result.plan)
   }
 
-  trials = if fixed_spacing is none { search.try_spacings(job) } else { List<Trial>() }
-  plan = windows.plan(job.chores, fixed_spacing else search.fastest(trials).spacing)
+  trials = if fixed_spacings is none { search.try_spacings(job) } else { List<Trial>() }
+  plan = windows.plan(job.chores, fixed_spacings else search.fastest(trials).spacings)
   (scattered, aligned) = parallel.both_complete(
-    () => outcome.measure(job, windows.plan(job.chores, none)),
+    () => outcome.measure(job, windows.plan(job.chores, [])),
     () => outcome.measure(job, plan),
   )
   Report { job, trials, plan, scattered, aligned }
@@ -62,7 +62,8 @@ fn main() -> u8 {
 
   text = input.utf8() else return report_error(1, "the scenario isn't UTF-8")
   job = parser.parse(text) catch e { return report_error(1, e.message) }
-  findings = study(job, options.spacing) catch _ {
+  fixed_spacings: Spacings? = if options.spacing is some(spacing) { [spacing] } else { none }
+  findings = study(job, fixed_spacings) catch _ {
     return report_error(1, "the job would run for more than {max_ticks.with_commas()} ticks")
   }
 

@@ -124,15 +124,29 @@ fn model_chain_rows(job: Scenario, nodes: [model.Node]) -> List<Text> {
   rows
 }
 
-fn model_schedule_rows(job: Scenario, spacing: Int?) -> List<Text> {
-  (end, nodes) = model.run(job, spacing)
-  slots = model.lay_out(job, spacing)
+// The width and the spacing of each window that holds a slot, smallest spacing first.
+fn model_windows(job: Scenario, spacings: [Int]) -> List<(Int, Int)> {
+  var widths = Map<Int, Int>()
+  for id, choice in model.lay_out(job, spacings) {
+    slot = choice else continue
+    edit width = widths.get_or_insert(slot.spacing, 0)
+    width = max(width, slot.offset + job.chores[id].length)
+  }
+
+  widths.map((spacing, width) => (width, spacing)).sorted_by(window => window.1)
+}
+
+fn model_schedule_rows(job: Scenario, spacings: [Int]) -> List<Text> {
+  (end, nodes) = model.run(job, spacings)
+  slots = model.lay_out(job, spacings)
+  has_several = model_windows(job, spacings).size >= 2
   var rows = List<Text>()
-  for id, tally in model.tallies(job, spacing, end, nodes) {
+  for id, tally in model.tallies(job, spacings, end, nodes) {
     chore = job.chores[id]
     counts = "{tally.longest_postponement} {tally.started} {tally.pending}"
     schedule = if slots[id] is some(slot) {
-      "slot at +{slot.offset} every {slot.stride}"
+      named = if has_several { " (spacing {slot.spacing})" } else { "" }
+      "slot at +{slot.offset} every {slot.stride}{named}"
     } else {
       "its own"
     }
@@ -143,30 +157,53 @@ fn model_schedule_rows(job: Scenario, spacing: Int?) -> List<Text> {
   rows
 }
 
+const every_detail = Detail { whole_chain: true, every_node: true }
+
 test "the report prints the model's numbers, under the fastest spacing that it lists" (seed: Int) {
   var rng = random.new(seed)
   job = samples.scenario(each(samples.Shape.all), edit rng)
   findings = study(job, none)
-  output = findings.text(Detail { whole_chain: true, every_node: true })
+  output = findings.text(every_detail)
 
-  spacings = findings.trials.map(trial => trial.spacing)
-  times = spacings.map(spacing => model.run(job, spacing).0)
+  plans = findings.trials.map(trial => trial.spacings)
+  times = plans.map(spacings => model.run(job, spacings).0)
   best = times.find_min_by(time => time) else panic("having no windows is always tried")
-  if spacings.size > 1 {
-    expect rows_after("Window spacing", output) == List.filled_by(spacings.size, i => {
-      label = spacings[i]?.with_commas() else "no windows"
+  if plans.size > 1 {
+    expect rows_after("Window spacing", output) == List.filled_by(plans.size, i => {
+      label = plans[i].first()?.with_commas() else "no windows"
       "{label} {times[i]}{if i == best { " chosen" } else { "" }}"
     })
   }
 
+  expect_model_numbers(output, job, plans[best])
+}
+
+test "the report prints the model's numbers, under any spacings that it's given" (seed: Int) {
+  var rng = random.new(seed)
+  job = samples.scenario(:busy, edit rng)
+  spacings = samples.spacings_up_to(30, edit rng)
+  expect_model_numbers(study(job, spacings).text(every_detail), job, spacings)
+}
+
+fn expect_model_numbers(output: Str, job: Scenario, spacings: [Int]) {
+  expect output.lines().filter(line => line.starts_with("A window")).join("\n")
+    == model_windows(job, spacings)
+      .map(
+        ((
+          width,
+          spacing,
+        )) => "A window of {width.with_noun("tick", "ticks")} opens every {spacing}."
+      )
+      .join("\n")
+
   // The reason for a chore's own schedule follows a colon.
   expect rows_after("most used", output).map(row => "{row.cut(':').0}")
-    == model_schedule_rows(job, spacings[best])
+    == model_schedule_rows(job, spacings)
 
   ledger_rows = rows_after("elapsed", output)
   expect ledger_rows.size == 2 * job.nodes
   for column, name in ["scattered", "aligned"] {
-    (end, nodes) = model.run(job, if column == 0 { none } else { spacings[best] })
+    (end, nodes) = model.run(job, if column == 0 { [] } else { spacings })
     for id, node in nodes {
       expect ledger_rows[2 * id + column]
         == "{id} {name} {node.work} {node.chores} {node.waiting} {end}"

@@ -22,8 +22,8 @@ pub data Node {
 }
 
 // Returns when the job ends, and the state of each node then.
-pub fn run(job: Scenario, spacing: Int?) -> (Int, List<Node>) {
-  slots = lay_out(job, spacing)
+pub fn run(job: Scenario, spacings: [Int]) -> (Int, List<Node>) {
+  slots = lay_out(job, spacings)
   rounds = job.steps * job.stages.size
   var nodes = List.filled_by(job.nodes, id => new_node(job, id)), tick = 0
   while nodes.any(node => node.arrivals.size < rounds) {
@@ -65,38 +65,41 @@ fn new_node(job: Scenario, id: Int) -> Node {
 
 fn ids(job: Scenario) -> List<Int> { List.filled_by(job.nodes, id => id) }
 
-// A gathered chore may start this far into every nth window.
-pub data Slot { offset: Int, stride: Int }
+// A gathered chore may start this far into every nth window of its spacing.
+pub data Slot { spacing: Int, offset: Int, stride: Int }
 
-// Returns each chore's slot, or none if it keeps its own schedule.
-pub fn lay_out(job: Scenario, spacing: Int?) -> List<Slot?> {
-  window = spacing else return job.chores.map(_ => none)
-
-  // the node and offset of each tick in a slot
-  var slots = List<Slot?>(), taken = Set<(Int, Int)>()
+// Returns each chore's slot, or none if it keeps its own schedule. The spacings are in any order.
+pub fn lay_out(job: Scenario, spacings: [Int]) -> List<Slot?> {
+  // the spacing, node and offset of each tick in a slot
+  var slots = List<Slot?>(), taken = Set<(Int, Int, Int)>()
   for chore in job.chores {
     hosts = ids(job).filter(id => is_host(id, chore))
-    var offset = 0
-    while ticks_of(hosts, offset, chore.length).any(tick => taken.has(tick)) { offset += 1 }
-    var stride = 0
-    while stride + window - 1 <= chore.allowance and stride + window <= chore.period {
-      stride += window
+    choices = spacings.filter_map(spacing => free_slot(chore, hosts, spacing, taken))
+    choice = choices.max_by(slot => slot.spacing)
+    if choice is some(slot) {
+      taken.extend(ticks_of(slot.spacing, hosts, slot.offset, chore.length))
     }
 
-    if stride == 0 or offset + chore.length > window {
-      slots.push(none)
-      continue
-    }
-
-    slots.push(Slot { offset, stride })
-    taken.extend(ticks_of(hosts, offset, chore.length))
+    slots.push(choice)
   }
 
   slots
 }
 
-fn ticks_of(hosts: [Int], offset: Int, length: Int) -> List<(Int, Int)> {
-  hosts.flat_map(id => List.filled_by(length, tick => (id, offset + tick)))
+fn free_slot(chore: Chore, hosts: [Int], spacing: Int, taken: Set<(Int, Int, Int)>) -> Slot? {
+  var offset = 0
+  while ticks_of(spacing, hosts, offset, chore.length).any(tick => taken.has(tick)) { offset += 1 }
+  var stride = 0
+  while stride + spacing - 1 <= chore.allowance and stride + spacing <= chore.period {
+    stride += spacing
+  }
+
+  if stride == 0 or offset + chore.length > spacing { return none }
+  Slot { spacing, offset, stride }
+}
+
+fn ticks_of(spacing: Int, hosts: [Int], offset: Int, length: Int) -> List<(Int, Int, Int)> {
+  hosts.flat_map(id => List.filled_by(length, tick => (spacing, id, offset + tick)))
 }
 
 fn is_host(id: Int, chore: Chore) -> Bool {
@@ -155,8 +158,8 @@ pub data Tally { started: Int, pending: Int, longest_postponement: Int }
 
 // Returns each chore's tally, from a finished run. The kernels tick on after the job, to see when
 // its pending runs start.
-pub fn tallies(job: Scenario, spacing: Int?, end: Int, take nodes: List<Node>) -> List<Tally> {
-  slots = lay_out(job, spacing)
+pub fn tallies(job: Scenario, spacings: [Int], end: Int, take nodes: List<Node>) -> List<Tally> {
+  slots = lay_out(job, spacings)
   for edit node in nodes {
     var tick = end
     while node.pending.any(((_, due)) => due < end) {

@@ -7,15 +7,15 @@ import ./kernel
 test "the ledgers and tallies are the model's" (seed: Int) {
   var rng = random.new(seed)
   job = samples.scenario(each(samples.Shape.all), edit rng)
-  spacing = samples.spacing(edit rng)
-  plan = windows.plan(job.chores, spacing)
-  (end, nodes) = model.run(job, spacing)
+  spacings = samples.spacings(edit rng)
+  plan = windows.plan(job.chores, spacings)
+  (end, nodes) = model.run(job, spacings)
   measured = measure(job, plan)
 
   expect measured.job_ticks == end
   expect measured.ledgers
     == nodes.map(node => Ledger { work: node.work, chores: node.chores, waiting: node.waiting })
-  expect measured.tallies == model.tallies(job, spacing, end, nodes).map(tally => Tally {
+  expect measured.tallies == model.tallies(job, spacings, end, nodes).map(tally => Tally {
     started: tally.started,
     pending: tally.pending,
     longest_postponement: tally.longest_postponement,
@@ -32,7 +32,7 @@ test "a job may end on the very last tick, and no later" {
     chore early period {units.max_ticks} length 3 allowance 0 phase 0 on 0
     chore late period {units.max_ticks} length 7 allowance 0 phase {half} on 1
     """)
-  measured = measure(job, windows.plan(job.chores, none))
+  measured = measure(job, windows.plan(job.chores, []))
   expect measured.job_ticks == units.max_ticks
   expect measured.ledgers == [
     Ledger { work: units.max_ticks - 10, chores: 3, waiting: 7 },
@@ -43,5 +43,5 @@ test "a job may end on the very last tick, and no later" {
 
   var longer = job
   longer.chores[1].length += 1
-  expect measure(longer, windows.plan(longer.chores, none)) fails kernel.OutOfTicks {}
+  expect measure(longer, windows.plan(longer.chores, [])) fails kernel.OutOfTicks {}
 }

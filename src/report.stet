@@ -4,14 +4,14 @@ import ./chain { Delay }
 import ./outcome { Ledger, Outcome }
 import ./scenario { Scenario }
 import ./search { Trial }
-import ./windows { Placement, Plan }
+import ./windows { Placement, Plan, Spacings }
 
 const listed_delays = 5
 const listed_hops = 6
 
 pub data Report {
   job: Scenario,
-  trials: List<Trial>,  // empty if the user chose the spacing
+  trials: List<Trial>,  // empty if the user chose the spacings
   plan: Plan,
   scattered: Outcome,
   aligned: Outcome,
@@ -72,24 +72,29 @@ fn total(run: Outcome, part: fn(Ledger) -> Int) -> i128 {
 fn Report.spacings(self) -> Text {
   var rows: Rows = [["Window spacing", "job's time"]]
   for trial in @trials {
-    var row: List<Text> = [
-      trial.spacing?.with_commas() else "no windows",
-      trial.job_ticks.with_commas(),
-    ]
-    if trial.spacing == @plan.spacing { row.push("chosen") }
+    var row: List<Text> = [plan_label(trial.spacings), trial.job_ticks.with_commas()]
+    if trial.spacings == @plan.spacings { row.push("chosen") }
     rows.push(row)
   }
 
   format_table(rows, [:right, :right])
 }
 
+fn plan_label(spacings: Spacings) -> Text {
+  if spacings.is_empty() { return "no windows" }
+  spacings.map(spacing => spacing.with_commas()).join(" + ")
+}
+
 fn Report.schedule(self) -> Text {
-  heading = if @plan.spacing is some(spacing) and @plan.width > 0 {
-    "A window of {counted(@plan.width, "tick")} opens every {spacing.with_commas()}."
-  } else {
-    "No chore is gathered."
+  var openings = List<Text>()
+  for spacing in @plan.spacings {
+    width = @plan.width(spacing)
+    if width > 0 {
+      openings.push("A window of {counted(width, "tick")} opens every {spacing.with_commas()}.")
+    }
   }
 
+  heading = if openings.is_empty() { "No chore is gathered." } else { openings.join("\n") }
   var rows: Rows = [["Chore", "allowance", "most used", "runs", "pending", "schedule"]]
   for duty in @plan.duties {
     tally = @aligned.tallies[duty.id]
@@ -99,16 +104,19 @@ fn Report.schedule(self) -> Text {
       tally.longest_postponement.with_commas(),
       tally.started.with_commas(),
       tally.pending.with_commas(),
-      describe(duty.placement),
+      describe(duty.placement, names_spacing: openings.size > 1),
     ])
   }
 
   "{heading}\n{format_table(rows, [:left, :right, :right, :right, :right])}"
 }
 
-fn describe(placement: Placement) -> Text {
+fn describe(placement: Placement, names_spacing: Bool) -> Text {
   match placement {
-    :gathered(slot) => "slot at +{slot.offset.with_commas()}, every {slot.stride.with_commas()}"
+    :gathered(slot) => {
+      suffix = if names_spacing { " (spacing {slot.spacing.with_commas()})" } else { "" }
+      "slot at +{slot.offset.with_commas()}, every {slot.stride.with_commas()}{suffix}"
+    }
     :own(misfit) => "its own: {misfit.reason}"
   }
 }

@@ -2,8 +2,9 @@
 import random { Rng }
 import ./chores { Chore }
 import ./scenario { Clocks, Scenario, Stage }
-import ./units { NodeRange }
+import ./units { Length, NodeRange }
 import ./waits { Band, Wait }
+import ./windows { Spacings }
 
 pub table Shape | most_nodes: Int | most_steps: Int | period_scale: Int {
   busy          | 8               | 8               | 1
@@ -27,8 +28,15 @@ pub fn scenario(shape: Shape, edit rng: Rng) -> Scenario {
   }
 }
 
-pub fn spacing(edit rng: Rng) -> Int? {
-  if rng.chance(0.1) { none } else { rng.between(1, 20) }
+pub fn spacings(edit rng: Rng) -> Spacings {
+  if rng.chance(0.1) { [] } else { spacings_up_to(20, edit rng) }
+}
+
+// There are one to four of them.
+pub fn spacings_up_to(largest: Length, edit rng: Rng) -> Spacings {
+  var drawn = Set<Length>()
+  for _ in 0..rng.between(1, 4) { drawn.add(rng.between(1, largest)) }
+  drawn.keys().sorted()
 }
 
 fn any_wait(nodes: Int, edit rng: Rng) -> Wait {

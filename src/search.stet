@@ -6,27 +6,28 @@ import ./cluster { Cluster }
 import ./scenario { Scenario }
 import ./timeline
 import ./units { Length, Ticks }
-import ./windows
+import ./windows { Spacings }
 
-// How long the job takes with one spacing, or with no windows.
-pub data Trial { spacing: Length?, job_ticks: Ticks }
+// How long the job takes under the plan with these spacings.
+pub data Trial { spacings: Spacings, job_ticks: Ticks }
 
-// Its time is the job's time under its spacing.
+// Its time is the job's time under its spacings.
 pub spec fn Trial.is_true_of(self, job: Scenario) -> Bool {
-  timeline.ends_at(job, Cluster(job, windows.plan(job.chores, @spacing)).schedules, @job_ticks)
+  timeline.ends_at(job, Cluster(job, windows.plan(job.chores, @spacings)).schedules, @job_ticks)
 }
 
 // The first trial has no windows, and the rest are in rising order of spacing.
 pub fn try_spacings(job: Scenario) -> List<Trial> {
-  claim if succeeds { result.size > 0 and result[0].spacing is none }
+  claim if succeeds { result.size > 0 and result[0].spacings.is_empty() }
   claim if succeeds {
     every trial in result { trial.is_true_of(job) }
   }
 
-  spacings = candidates(job.chores)
+  var plans: List<Spacings> = [[]]
+  for spacing in suggested_spacings(job.chores) { plans.push([spacing]) }
   times =
-    parallel.map(spacings, spacing => cluster.job_ticks(job, windows.plan(job.chores, spacing)))
-  List.filled_by(spacings.size, i => Trial { spacing: spacings[i], job_ticks: times[i] })
+    parallel.map(plans, spacings => cluster.job_ticks(job, windows.plan(job.chores, spacings)))
+  List.filled_by(plans.size, i => Trial { spacings: plans[i], job_ticks: times[i] })
 }
 
 // A tie goes to the earlier trial, so that nothing is postponed for no gain.
@@ -36,12 +37,10 @@ pub fn fastest(trials: [Trial]) -> Trial {
   trials.min_by(trial => trial.job_ticks) else panic("there's always a trial with no windows")
 }
 
-fn candidates(chores: [Chore]) -> List<Length?> {
-  var spacings: List<Length?> = [none]
-  for spacing in chores.filter_map(chore => widest_spacing(chore)).sorted() {
-    spacings.push_unique(spacing)
-  }
-
+// They're in rising order, with no repeats.
+fn suggested_spacings(chores: [Chore]) -> List<Length> {
+  var spacings = chores.filter_map(chore => widest_spacing(chore)).sorted()
+  spacings.dedup()
   spacings
 }
 

@@ -11,19 +11,19 @@ test "each chore that could fit a window suggests one spacing" {
     chore c period 50 length 5 allowance 900
     chore d period 400 length 5 allowance 3
     """)
-  expect trials.map(trial => trial.spacing) == [none, 50, 400]
+  expect trials.map(trial => trial.spacings) == [[], [50], [400]]
 }
 
 test "with true clocks, a chore costs the whole cluster only what it costs one node" {
   trials = trials_of("chore a period 110 length 10 allowance 110")
   expect trials[0].job_ticks > 1900
-  expect fastest(trials) == Trial { spacing: 110, job_ticks: 1090 }
+  expect fastest(trials) == Trial { spacings: [110], job_ticks: 1090 }
 }
 
 test "windows aren't used where they gain nothing" {
-  expect fastest(trials_of("")) == Trial { spacing: none, job_ticks: 1000 }
+  expect fastest(trials_of("")) == Trial { spacings: [], job_ticks: 1000 }
   expect fastest(trials_of("chore a period 110 length 10 allowance 110 phase 0"))
-    == Trial { spacing: none, job_ticks: 1100 }
+    == Trial { spacings: [], job_ticks: 1100 }
 }
 
 test "a long chore on one node doesn't keep the others' chores out of the window" {

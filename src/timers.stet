@@ -28,10 +28,10 @@ pub type Timer {
   }
 
 // By its node's clock, each run of a gathered chore starts inside a window, at its slot's offset.
-pub proof fn starts_in_a_window(timer: Timer, spacing: Length) {
-  require timer.duty.is_in_windows(spacing)
+pub proof fn starts_in_a_window(timer: Timer, spacings: [Length]) {
+  require timer.duty.is_in_windows(spacings)
   claim if timer.duty.placement is :gathered(slot) {
-    (timer.start + timer.clock_error).floor_mod(spacing) == slot.offset
+    (timer.start + timer.clock_error).floor_mod(slot.spacing) == slot.offset
   }
 }
 

@@ -1,12 +1,20 @@
 // Gathers chores into windows that all nodes share.
 //
-// A window opens whenever a node's clock shows a multiple of the spacing. Each gathered chore has a
-// slot in it, and skips as many windows as it may, so that it disturbs the job seldom.
+// Each of a plan's spacings has its own windows, which open whenever a node's clock shows a
+// multiple of it. Each gathered chore has a slot at one spacing, and skips as many of those windows
+// as it may, so that it disturbs the job seldom.
 import ./chores { Chore }
 import ./units { Length, Ticks }
 
-// A chore may start when its node's clock shows `offset` plus a multiple of `stride`.
-pub data Slot { stride: Length, offset: Ticks }
+pub const max_spacings = 4
+
+// A plan's spacings, in rising order. With none, there are no windows.
+pub type Spacings = List<Length>
+  where it.size <= max_spacings, every i in 0..it.size, j in i + 1..it.size { it[i] < it[j] }
+
+// A chore may start when its node's clock shows `offset` plus a multiple of `stride`. That's in one
+// of the windows that open every `spacing`.
+pub data Slot { spacing: Length, stride: Length, offset: Ticks }
 
 // Why a chore keeps its own schedule.
 pub table Misfit  | reason: Str {
@@ -27,79 +35,89 @@ pub type Duty {
   // Even a run that just misses its slot can wait for the next one.
   claim if @placement is :gathered(slot) { slot.stride - 1 <= @chore.allowance }
 
-pub data Plan {
-  spacing: Length?,  // none if there are no windows
-  width: Ticks,      // where the last slot ends
-  duties: List<Frozen<Duty>>,
-}
+pub data Plan { spacings: Spacings, duties: List<Frozen<Duty>> }
 
-// Gives each chore in turn the earliest slot that's free on its nodes. Those with no node in common
-// run side by side.
-pub fn plan(chores: [Chore], spacing: Length?) -> Plan {
+// Gives each chore in turn the earliest slot that's free on its nodes, at the largest spacing that
+// it fits. Those with no node in common run side by side.
+pub fn plan(chores: [Chore], spacings: Spacings) -> Plan {
   // Every chore is in the plan, just as it was given.
   claim result.duties.size == chores.size
   claim every id, duty in result.duties { duty.id == id and duty.chore == chores[id] }
 
-  claim result.spacing == spacing
-  claim every duty in result.duties { duty.is_in_windows(spacing) }
+  claim result.spacings == spacings
+  claim every duty in result.duties { duty.is_in_windows(spacings) }
 
-  // The window that's reported holds every slot, and closes as the last one ends.
-  claim every duty in result.duties {
-    if duty.placement is :gathered(slot) { slot.offset + duty.chore.length <= result.width }
-  }
-
-  claim result.width == 0 or any duty in result.duties {
-    duty.placement is :gathered(slot) and slot.offset + duty.chore.length == result.width
-  }
-
-  // No two slots overlap on any node.
+  // No two slots at one spacing overlap on any node.
   claim every later in 0..chores.size, earlier in 0..later {
     result.duties[earlier].is_clear_of(result.duties[later])
   }
 
-  // A chore that could have a slot anywhere in a window is gathered, there or earlier.
-  claim if spacing is some(ticks) {
-    every id, duty in result.duties {
-      every offset: Ticks {
-        if fits_at(duty.chore, ticks, offset, result.duties[..id]) {
-          duty.placement is :gathered(slot) and slot.offset <= offset
-        }
-      }
-    }
+  // A chore that could have a slot anywhere in a window is gathered: there, earlier in that window
+  // or at a larger spacing.
+  claim every id, duty in result.duties {
+    duty.placement.passes_up_nothing(duty.chore, spacings, result.duties[..id])
   }
 
-  // The reason that's given for leaving a chore out is true.
+  // The reason that's given for leaving a chore out is true of the smallest spacing.
   claim every duty in result.duties {
-    if duty.placement is :own(misfit) { misfit.is_true_of(duty.chore, spacing, result.duties) }
+    if duty.placement is :own(misfit) {
+      misfit.is_true_of(duty.chore, spacings.first(), result.duties)
+    }
   }
 
   var duties = List<Frozen<Duty>>()
   for id, chore in chores {
-    placement = if spacing is some(ticks) {
-      place(chore, ticks, first_opening(chore, duties))
-    } else {
-      :own(:no_windows)
-    }
-
+    placement = place_at_largest(chore, spacings, duties)
     duties.push(Frozen.of(Duty { id, chore, placement }))
   }
 
-  Plan { spacing, width: window_width(duties), duties }
+  Plan { spacings, duties }
+}
+
+// If the chore fits no spacing, the reason is that of the smallest, which is tried last.
+fn place_at_largest(chore: Chore, spacings: Spacings, duties: [Frozen<Duty>]) -> Placement {
+  var placement = Placement.own(:no_windows)
+  for spacing in reverse spacings {
+    placement = place(chore, spacing, first_opening(chore, spacing, duties))
+    if placement is :gathered(_) { break }
+  }
+
+  placement
 }
 
 // Every use of its slot, if it has one, is inside a window. No use has to hold two runs.
-pub spec fn Duty.is_in_windows(self, spacing: Length?) -> Bool {
+pub spec fn Duty.is_in_windows(self, spacings: [Length]) -> Bool {
   :gathered(slot) = @placement else return true
-  ticks = spacing else return false
-  slot.stride % ticks == 0 and slot.offset + @chore.length <= ticks and slot.stride <= @chore.period
+  spacings.has(slot.spacing)
+    and slot.stride % slot.spacing == 0
+    and slot.offset + @chore.length <= slot.spacing
+    and slot.stride <= @chore.period
 }
 
-// If both chores have slots on some node, one ends before the other begins.
+// If both chores have slots at one spacing on some node, one ends before the other begins.
 spec fn Duty.is_clear_of(self, other: Duty) -> Bool {
   (:gathered(ours), :gathered(theirs)) = (@placement, other.placement) else return true
-  not other.chore.shares_a_node_with(@chore)
+  ours.spacing != theirs.spacing
+    or not other.chore.shares_a_node_with(@chore)
     or ours.offset + @chore.length <= theirs.offset
     or theirs.offset + other.chore.length <= ours.offset
+}
+
+// Wherever the chore fits, it has that slot, an earlier one or one at a larger spacing.
+spec fn Placement.passes_up_nothing(
+  self,
+  chore: Chore,
+  spacings: [Length],
+  others: [Frozen<Duty>],
+) -> Bool {
+  every spacing in spacings {
+    every offset: Ticks {
+      if fits_at(chore, spacing, offset, others) {
+        self is :gathered(slot)
+          and (slot.spacing > spacing or (slot.spacing == spacing and slot.offset <= offset))
+      }
+    }
+  }
 }
 
 // Every run of the chore could wait for a slot at this offset, which would end before the next
@@ -108,7 +126,7 @@ spec fn fits_at(chore: Chore, spacing: Length, offset: Int, others: [Frozen<Duty
   spacing - 1 <= chore.allowance
     and spacing <= chore.period
     and offset + chore.length <= spacing
-    and every other in others { other.leaves_room_for(chore, offset) }
+    and every other in others { other.leaves_room_for(chore, spacing, offset) }
 }
 
 spec fn Misfit.is_true_of(self, chore: Chore, spacing: Length?, duties: [Frozen<Duty>]) -> Bool {
@@ -118,24 +136,26 @@ spec fn Misfit.is_true_of(self, chore: Chore, spacing: Length?, duties: [Frozen<
     :short_allowance => chore.allowance < ticks - 1
     :short_period => chore.period < ticks
     :no_room => every offset in 0..=ticks - chore.length {
-      any duty in duties { not duty.leaves_room_for(chore, offset) }
+      any duty in duties { not duty.leaves_room_for(chore, ticks, offset) }
     }
   }
 }
 
-// Its slot, if it has one, is on other nodes or at other ticks than this chore's would be.
-spec fn Duty.leaves_room_for(self, chore: Chore, offset: Int) -> Bool {
+// Its slot, if it has one, is at another spacing, on other nodes or at other ticks than this
+// chore's would be.
+spec fn Duty.leaves_room_for(self, chore: Chore, spacing: Length, offset: Int) -> Bool {
   :gathered(slot) = @placement else return true
-  not chore.shares_a_node_with(@chore)
+  slot.spacing != spacing
+    or not chore.shares_a_node_with(@chore)
     or slot.offset + @chore.length <= offset
     or offset + chore.length <= slot.offset
 }
 
-// The earliest offset at which the chore would overlap no slot on its nodes.
-fn first_opening(chore: Chore, duties: [Frozen<Duty>]) -> Ticks {
-  claim every duty in duties { duty.leaves_room_for(chore, result) }
+// The earliest offset at which the chore would overlap none of this spacing's slots on its nodes.
+fn first_opening(chore: Chore, spacing: Length, duties: [Frozen<Duty>]) -> Ticks {
+  claim every duty in duties { duty.leaves_room_for(chore, spacing, result) }
   claim every earlier in 0..result {
-    any duty in duties { not duty.leaves_room_for(chore, earlier) }
+    any duty in duties { not duty.leaves_room_for(chore, spacing, earlier) }
   }
 
   // The slots aren't in order, so moving past one may run into another that was clear before.
@@ -147,7 +167,7 @@ fn first_opening(chore: Chore, duties: [Frozen<Duty>]) -> Ticks {
 
       :gathered(slot) = duty.placement else continue
       end = slot.offset + duty.chore.length
-      overlaps = offset < end and slot.offset < offset + chore.length
+      overlaps = offset < end and slot.offset < offset + chore.length and slot.spacing == spacing
       if overlaps and chore.shares_a_node_with(duty.chore) { offset = end }
     }
 
@@ -155,19 +175,26 @@ fn first_opening(chore: Chore, duties: [Frozen<Duty>]) -> Ticks {
   }
 }
 
-// How far into a window the slots reach.
-fn window_width(duties: [Frozen<Duty>]) -> Ticks {
-  claim every duty in duties {
-    if duty.placement is :gathered(slot) { slot.offset + duty.chore.length <= result }
+// How far into this spacing's windows its slots reach, or 0 if it holds none.
+pub fn Plan.width(self, spacing: Length) -> Ticks {
+  // The window that's reported holds each of its slots, and closes as the last one ends.
+  claim every duty in @duties {
+    if duty.placement is :gathered(slot) and slot.spacing == spacing {
+      slot.offset + duty.chore.length <= result
+    }
   }
 
-  claim result == 0 or any duty in duties {
-    duty.placement is :gathered(slot) and slot.offset + duty.chore.length == result
+  claim result == 0 or any duty in @duties {
+    duty.placement is :gathered(slot)
+      and slot.spacing == spacing
+      and slot.offset + duty.chore.length == result
   }
 
   var end: Ticks = 0
-  for duty in duties {
-    if duty.placement is :gathered(slot) { end = max(end, slot.offset + duty.chore.length) }
+  for duty in @duties {
+    if duty.placement is :gathered(slot) and slot.spacing == spacing {
+      end = max(end, slot.offset + duty.chore.length)
+    }
   }
 
   end
@@ -180,7 +207,10 @@ fn place(chore: Chore, spacing: Length, offset: Ticks) -> Placement {
       and spacing <= chore.period
       and offset + chore.length <= spacing)
   claim if result is :gathered(slot) {
-    slot.offset == offset and slot.stride - 1 <= chore.allowance and slot.stride <= chore.period
+    slot.spacing == spacing
+      and slot.offset == offset
+      and slot.stride - 1 <= chore.allowance
+      and slot.stride <= chore.period
   }
 
   // It uses every nth window, for the largest n that it can.
@@ -193,5 +223,5 @@ fn place(chore: Chore, spacing: Length, offset: Ticks) -> Placement {
   if offset + chore.length > spacing { return :own(:no_room) }
 
   longest_stride = min(chore.allowance + 1, chore.period)
-  :gathered(Slot { stride: longest_stride - longest_stride % spacing, offset })
+  :gathered(Slot { spacing, stride: longest_stride - longest_stride % spacing, offset })
 }

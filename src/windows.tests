@@ -9,29 +9,29 @@ fn chore(period: Length, length: Length, allowance: Ticks) -> Chore {
 }
 
 test place {
-  chore(100, 5, 9), 10, 0   => :gathered(Slot { stride: 10, offset: 0 })
+  chore(100, 5, 9), 10, 0   => :gathered(Slot { spacing: 10, stride: 10, offset: 0 })
   chore(100, 5, 8), 10, 0   => :own(:short_allowance)
-  chore(100, 5, 38), 10, 5  => :gathered(Slot { stride: 30, offset: 5 })
-  chore(100, 5, 39), 10, 5  => :gathered(Slot { stride: 40, offset: 5 })
+  chore(100, 5, 38), 10, 5  => :gathered(Slot { spacing: 10, stride: 30, offset: 5 })
+  chore(100, 5, 39), 10, 5  => :gathered(Slot { spacing: 10, stride: 40, offset: 5 })
   chore(100, 5, 39), 10, 6  => :own(:no_room)
-  chore(25, 5, 1000), 10, 0 => :gathered(Slot { stride: 20, offset: 0 })
-  chore(10, 5, 1000), 10, 0 => :gathered(Slot { stride: 10, offset: 0 })
+  chore(25, 5, 1000), 10, 0 => :gathered(Slot { spacing: 10, stride: 20, offset: 0 })
+  chore(10, 5, 1000), 10, 0 => :gathered(Slot { spacing: 10, stride: 10, offset: 0 })
   chore(9, 5, 1000), 10, 0  => :own(:short_period)
 }
 
 test "slots follow one another, and a misfit takes no room" {
-  planned = plan([chore(50, 6, 9), chore(50, 5, 9), chore(50, 1, 0), chore(50, 4, 19)], 10)
-  expect planned.width == 10
+  planned = plan([chore(50, 6, 9), chore(50, 5, 9), chore(50, 1, 0), chore(50, 4, 19)], [10])
+  expect planned.width(10) == 10
   expect planned.duties.map(duty => duty.placement) == [
-    :gathered(Slot { stride: 10, offset: 0 }),
+    :gathered(Slot { spacing: 10, stride: 10, offset: 0 }),
     :own(:no_room),
     :own(:short_allowance),
-    :gathered(Slot { stride: 20, offset: 6 }),
+    :gathered(Slot { spacing: 10, stride: 20, offset: 6 }),
   ]
 }
 
 test "with no windows, every chore keeps its own schedule" (chores: List<Chore>) {
-  expect plan(chores, none).duties.all(duty => duty.placement == :own(:no_windows))
+  expect plan(chores, []).duties.all(duty => duty.placement == :own(:no_windows))
 }
 
 test "chores with no node in common use the same ticks of a window" {
@@ -41,10 +41,10 @@ test "chores with no node in common use the same ticks of a window" {
     nodes: NodeRange { first: u32(first), last: u32(last) },
   })
 
-  planned = plan(listed + [chore(50, 1, 9)], 10)
-  expect planned.width == 9
+  planned = plan(listed + [chore(50, 1, 9)], [10])
+  expect planned.width(10) == 9
   expect planned.duties.map(duty => duty.placement)
-    == [0, 0, 4, 0, 8].map(offset => Placement.gathered(Slot { stride: 10, offset }))
+    == [0, 0, 4, 0, 8].map(offset => Placement.gathered(Slot { spacing: 10, stride: 10, offset }))
 }
 
 test "a chore takes a gap before an earlier chore's slot, if it's long enough" {
@@ -54,19 +54,42 @@ test "a chore takes a gap before an earlier chore's slot, if it's long enough" {
   })
 
   // Node 1 is free from +0 to +4, and from +8 on.
-  expect plan(listed, 11).duties[2].placement == :gathered(Slot { stride: 11, offset: 0 })
-  expect plan(listed, 12).duties[2].placement == :gathered(Slot { stride: 12, offset: 0 })
-  expect plan(listed, 12).width == 8
+  expect plan(listed, [11]).duties[2].placement
+    == :gathered(Slot { spacing: 11, stride: 11, offset: 0 })
+  expect plan(listed, [12]).duties[2].placement
+    == :gathered(Slot { spacing: 12, stride: 12, offset: 0 })
+  expect plan(listed, [12]).width(12) == 8
 
   var longer = listed
   longer[2].length = 5
-  expect plan(longer, 12).duties[2].placement == :own(:no_room)
-  expect plan(longer, 13).duties[2].placement == :gathered(Slot { stride: 13, offset: 8 })
+  expect plan(longer, [12]).duties[2].placement == :own(:no_room)
+  expect plan(longer, [13]).duties[2].placement
+    == :gathered(Slot { spacing: 13, stride: 13, offset: 8 })
+}
+
+test "a chore goes to the largest spacing that it fits, where only that spacing's slots count" {
+  listed = [chore(60, 12, 20), chore(60, 9, 20), chore(60, 3, 45), chore(60, 1, 9)]
+  planned = plan(listed, [9, 20, 50])
+  expect planned.duties.map(duty => duty.placement) == [
+    :gathered(Slot { spacing: 20, stride: 20, offset: 0 }),
+    :gathered(Slot { spacing: 9, stride: 18, offset: 0 }),
+    :gathered(Slot { spacing: 20, stride: 40, offset: 12 }),
+    :own(:no_room),
+  ]
+  expect planned.spacings.map(spacing => planned.width(spacing)) == [9, 15, 0]
+}
+
+test "a chore that fits no spacing has the smallest one's reason" {
+  // At 20, none of them could wait for a window.
+  listed = [chore(60, 1, 7), chore(8, 1, 9), chore(60, 10, 9)]
+  expect plan(listed, [9, 20]).duties.map(duty => duty.placement)
+    == [:own(:short_allowance), :own(:short_period), :own(:no_room)]
 }
 
 fn slots_of(planned: Plan) -> List<model.Slot?> {
   planned.duties.map(duty => match duty.placement {
-    :gathered(slot) => some(model.Slot { offset: slot.offset, stride: slot.stride })
+    :gathered(slot) =>
+      some(model.Slot { spacing: slot.spacing, offset: slot.offset, stride: slot.stride })
     :own(_) => none
   })
 }
@@ -75,7 +98,7 @@ test "the slots are the model's, at every spacing" (seed: Int) {
   var rng = random.new(seed)
   job = samples.scenario(:busy, edit rng)
   for spacing in 1..45 {
-    expect slots_of(plan(job.chores, spacing)) == model.lay_out(job, spacing)
+    expect slots_of(plan(job.chores, [spacing])) == model.lay_out(job, [spacing])
   }
 }
 
@@ -88,6 +111,7 @@ test "the slots are the model's in a crowded window" (seed: Int) {
     nodes: samples.any_range(job.nodes, edit rng),
   })
 
-  spacing = rng.between(1, 50)
-  expect slots_of(plan(crowd, spacing)) == model.lay_out(Scenario { ..job, chores: crowd }, spacing)
+  spacings = samples.spacings_up_to(each(12, 50), edit rng)
+  expect slots_of(plan(crowd, spacings))
+    == model.lay_out(Scenario { ..job, chores: crowd }, spacings)
 }
