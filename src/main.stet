@@ -7,18 +7,18 @@ import ./parser
 import ./report { Detail, Report }
 import ./scenario { Scenario }
 import ./search { Trial }
-import ./units { Length, max_ticks }
+import ./units { max_ticks }
 import ./windows { Spacings }
 
 // Gathers a cluster's kernel chores into shared windows, and reports the time that a job recovers.
 data Options {
   file: cli.FileOrDash,  // the scenario, or - for standard input
-  spacing: Length?,      // open a window every TICKS, instead of searching for a spacing
+  spacing: Text?,        // use 1 to 4 window spacings, as in 2_000+10_000, instead of searching
   chain: Bool,           // list every delay on the chains of waiting nodes
   nodes: Bool,           // list each node's work, chores and waiting
 }
 
-Options is cli.Cli { file as "FILE", spacing as "--spacing TICKS" }
+Options is cli.Cli { file as "FILE", spacing as "--spacing TICKS[+TICKS...]" }
 
 fn study(take job: Scenario, fixed_spacings: Spacings?) -> Report {
   // Windows that the command chooses never make the job slower, and no trial beats them.
@@ -56,13 +56,16 @@ fn report_error(exit_code: u8, message: Str) -> u8 {
 
 fn main() -> u8 {
   options = cli.read<Options>("lineup") catch e { return cli.report(e) }
+  fixed_spacings = options.spacing.map(text => parser.parse_spacings(text)) catch e {
+    return cli.report(cli.invalid("lineup", "--spacing: {system.unquoted_line(e.message)}"))
+  }
+
   input = io.reader_or_stdin(options.file.path()).read_all() catch e {
     return report_error(2, "{e}")
   }
 
   text = input.utf8() else return report_error(1, "the scenario isn't UTF-8")
   job = parser.parse(text) catch e { return report_error(1, e.message) }
-  fixed_spacings: Spacings? = if options.spacing is some(spacing) { [spacing] } else { none }
   findings = study(job, fixed_spacings) catch _ {
     return report_error(1, "the job would run for more than {max_ticks.with_commas()} ticks")
   }

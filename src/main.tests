@@ -6,6 +6,7 @@ import ./samples
 
 const line_scenario: [u8] = embed "../examples/line.txt"
 const line_report: [u8] = embed "../test/line.out"
+const cases = embed "../test/cases/"
 
 fn with_tool(scene: fn()) {
   scenarios.run(main, autostart: false, () => {
@@ -17,6 +18,44 @@ fn with_tool(scene: fn()) {
 test "the whole report on a small example" with scenarios {
   with_tool(() => {
     expect run_command("line --nodes") == CommandResult { stdout: line_report.utf8_lossy() }
+  })
+}
+
+fn case_file(name: Str) -> Text {
+  (_, contents) = cases.first_where(file => file.0 == name) else panic("there's no such case")
+  contents.utf8_lossy()
+}
+
+// Runs the command on a scenario in test/cases, and compares all that it prints with a file there.
+fn expect_report(scenario: Str, options: Str, expected: Str) {
+  expect run_command("- {options}", input: case_file(scenario))
+    == CommandResult { stdout: case_file(expected) }
+}
+
+test "two spacings may be given in either order" with scenarios {
+  spacings = each("5_000+2_000", "2000+5000")
+  with_tool(() => expect_report("pairs.txt", "--spacing {spacings} --nodes", "pairs-given.out"))
+}
+
+test "a spacing that holds no slot gets no line" with scenarios {
+  with_tool(() => expect_report("pairs.txt", "--spacing 5000+9000", "pairs-unused.out"))
+}
+
+test "slots at two spacings overlap, and each misfit has the smaller one's reason" with scenarios {
+  with_tool(() => expect_report("misfits.txt", "--spacing 9+20 --chain --nodes", "misfits.out"))
+}
+
+test "a bad list of spacings is a bad option" with scenarios {
+  not_a_spacing = "a spacing has to be a whole number from 1 to 1,000,000,000,000,000,000, but is"
+  (spacings, message) = each(
+    ("2_000+2000", "2,000 is given twice"),
+    ("1+2+3+4+5", "a plan can't have more than 4 spacings"),
+    ("2,000", "{not_a_spacing} \"2,000\""),
+    ("+30", "{not_a_spacing} \"\""),
+  )
+  with_tool(() => {
+    expect run_command("- --spacing {spacings}", input: case_file("pairs.txt"))
+      == failure(2, "--spacing: {message} (see --help)")
   })
 }
 

@@ -1,8 +1,9 @@
-// Reads a scenario from text. README.md describes the format.
+// Reads a scenario, or the spacings of a plan, from text. README.md describes the formats.
 import ./chores { Chore }
 import ./scenario { Clocks, Scenario, Stage, StepCount }
-import ./units { NodeCount, NodeRange, max_nodes, max_ticks }
+import ./units { Length, NodeCount, NodeRange, max_nodes, max_ticks }
 import ./waits { Band, Wait }
+import ./windows { Spacings, max_spacings }
 
 pub data Invalid { message: Text }
 
@@ -15,6 +16,25 @@ pub fn parse(text: Str) -> Scenario {
   }
 
   draft.finish()
+}
+
+// Reads spacings such as 10_000+2_000, in any order.
+pub fn parse_spacings(text: Str) -> Spacings {
+  var spacings = List<Length>()
+  for digits in text.split('+') {
+    spacing = parse_number(digits, "a spacing", 1, max_ticks)
+    if spacings.has(spacing) {
+      fail Invalid { message: "{spacing.with_commas()} is given twice" }
+    }
+
+    if spacings.size == max_spacings {
+      fail Invalid { message: "a plan can't have more than {max_spacings} spacings" }
+    }
+
+    spacings.push(spacing)
+  }
+
+  spacings.sorted()
 }
 
 // What the lines so far have said.

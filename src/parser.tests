@@ -95,3 +95,21 @@ test "lines that are valid alone may not be together" {
   expect line_refusal("work {max_ticks / 2} wait all")
     == "the job has more than 1,000,000,000,000,000,000 ticks of work"
 }
+
+test parse_spacings {
+  "30"                          => [30]
+  "10_000+2_000"                => [2000, 10_000]
+  "7+3+9+1"                     => [1, 3, 7, 9]
+  "_3__0_+05"                   => [5, 30]
+  "1_000_000_000_000_000_000+1" => [1, max_ticks]
+}
+
+test "spacings can't be empty, repeated, too many or out of range" {
+  empty = ["", "+", "+5", "5+", "5++6", "5+_"]
+  repeated = ["5+5", "5+6+05", "1_0+10"]
+  not_numbers = ["5,6", "2,000", "5 + 6", "5.0", "ten"]
+  out_of_range = ["0", "5+0", "-5", "5+-6", "1000000000000000001", "5+18446744073709551622"]
+  for text in empty[..] + repeated + not_numbers + out_of_range + ["1+2+3+4+5"] {
+    expect parse_spacings(text) fails Invalid { .. }
+  }
+}
