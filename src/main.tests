@@ -32,6 +32,18 @@ fn expect_report(scenario: Str, options: Str, expected: Str) {
     == CommandResult { stdout: case_file(expected) }
 }
 
+test "the search adds a spacing that gains time" with scenarios {
+  with_tool(() => expect_report("pairs.txt", "", "pairs.out"))
+}
+
+test "a tie goes to the smaller added spacing, and then to the plan so far" with scenarios {
+  with_tool(() => expect_report("ties.txt", "", "ties.out"))
+}
+
+test "the search stops at four spacings" with scenarios {
+  with_tool(() => expect_report("four.txt", "", "four.out"))
+}
+
 test "two spacings may be given in either order" with scenarios {
   spacings = each("5_000+2_000", "2000+5000")
   with_tool(() => expect_report("pairs.txt", "--spacing {spacings} --nodes", "pairs-given.out"))
@@ -198,23 +210,41 @@ fn model_schedule_rows(job: Scenario, spacings: [Int]) -> List<Text> {
 
 const every_detail = Detail { whole_chain: true, every_node: true }
 
-test "the report prints the model's numbers, under the fastest spacing that it lists" (seed: Int) {
+test "the report prints the model's numbers, under the plan that the model chooses" (seed: Int) {
   var rng = random.new(seed)
   job = samples.scenario(each(samples.Shape.all), edit rng)
-  findings = study(job, none)
-  output = findings.text(every_detail)
+  output = study(job, none).text(every_detail)
 
-  plans = findings.trials.map(trial => trial.spacings)
-  times = plans.map(spacings => model.run(job, spacings).0)
-  best = times.find_min_by(time => time) else panic("having no windows is always tried")
-  if plans.size > 1 {
-    expect rows_after("Window spacing", output) == List.filled_by(plans.size, i => {
-      label = plans[i].first()?.with_commas() else "no windows"
-      "{label} {times[i]}{if i == best { " chosen" } else { "" }}"
+  model.Search { tried, chosen } = model.search(job)
+  if tried.size > 1 {
+    expect rows_after("Window spacing", output) == List.filled_by(tried.size, i => {
+      (spacings, time) = tried[i]
+      label = if i == 0 { "no windows" } else { spacings.map(spacing => "{spacing}").join(" + ") }
+      "{label} {time}{if i == chosen { " chosen" } else { "" }}"
     })
   }
 
-  expect_model_numbers(output, job, plans[best])
+  expect_model_numbers(output, job, tried[chosen].0)
+}
+
+test "giving the chosen spacings in any order prints the same report, less their table" (
+  seed: Int,
+) {
+  var rng = random.new(seed)
+  job = if each(true, false) {
+    samples.many_allowances(edit rng)
+  } else {
+    samples.scenario(:busy, edit rng)
+  }
+
+  searched = study(job, none)
+  var given = searched.plan.spacings.map(spacing => "{spacing}")
+  if given.is_empty() { return }
+
+  rng.shuffle(edit given)
+  sections = searched.text(every_detail).split_text("\n\n").list()
+  expect study(job, parser.parse_spacings(given.join("+"))).text(every_detail)
+    == sections.filter(section => not section.contains("Window spacing")).join("\n\n")
 }
 
 test "the report prints the model's numbers, under any spacings that it's given" (seed: Int) {

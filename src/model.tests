@@ -41,6 +41,37 @@ pub fn run(job: Scenario, spacings: [Int]) -> (Int, List<Node>) {
   (tick, nodes)
 }
 
+// The spacings and the job's time of each plan in the order tried, and the position of the chosen
+// one.
+pub data Search { tried: List<(List<Int>, Int)>, chosen: Int }
+
+pub fn search(job: Scenario) -> Search {
+  var suggested = Set<Int>()
+  for chore in job.chores {
+    is_one_short = chore.allowance == chore.period - 1
+    spacing = if is_one_short { chore.period } else { min(chore.allowance, chore.period) }
+    if chore.length <= spacing { suggested.add(spacing) }
+  }
+
+  var tried: List<(List<Int>, Int)> = [([], run(job, []).0)], chosen = 0
+  loop {
+    (best, _) = copy tried[chosen]
+    if best.size == 4 { break }
+
+    before = chosen
+    for added in suggested.keys().sorted().filter(spacing => not best.has(spacing)) {
+      spacings = (best + [added]).sorted()
+      time = run(job, spacings).0
+      if time < tried[chosen].1 { chosen = tried.size }
+      tried.push((spacings, time))
+    }
+
+    if chosen == before { break }
+  }
+
+  Search { tried, chosen }
+}
+
 // Each node has two of the seed's streams, one for its clock and one for its phases. The model has
 // to draw in the same way as the simulator, so cluster.tests checks that the draws are well spread.
 fn new_node(job: Scenario, id: Int) -> Node {

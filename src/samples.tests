@@ -28,6 +28,25 @@ pub fn scenario(shape: Shape, edit rng: Rng) -> Scenario {
   }
 }
 
+// Each node has a chore with its own allowance, so that the search often goes on for several
+// rounds.
+pub fn many_allowances(edit rng: Rng) -> Scenario {
+  nodes = rng.between(4, 7)
+  chores = List.filled_by(nodes, id => {
+    length = 2 + id * id
+    Chore {
+      name: "chore{id}",
+      period: 2 * length + rng.between(1, 60),
+      length,
+      allowance: length + rng.below(3),
+      nodes: NodeRange { first: u32(id), last: u32(id) },
+    }
+  })
+
+  stage = Stage { work: rng.between(1, 9), wait: :groups(nodes) }
+  Scenario { nodes, steps: rng.between(1, 12), stages: [stage], chores, seed: rng.below(1000) }
+}
+
 pub fn spacings(edit rng: Rng) -> Spacings {
   if rng.chance(0.1) { [] } else { spacings_up_to(20, edit rng) }
 }

@@ -1,12 +1,13 @@
 // Chooses how far apart the windows are. Close windows suit chores that can't wait long, but have
-// little room, so it simulates the spacing that's best for each chore and takes the fastest.
+// little room, so it simulates the spacing that's best for each chore and takes the fastest. Then
+// it adds other chores' spacings to that plan, one at a time, for as long as that gains time.
 import parallel
 import ./chores { Chore }
 import ./cluster { Cluster }
 import ./scenario { Scenario }
 import ./timeline
 import ./units { Length, Ticks }
-import ./windows { Spacings }
+import ./windows { Spacings, max_spacings }
 
 // How long the job takes under the plan with these spacings.
 pub data Trial { spacings: Spacings, job_ticks: Ticks }
@@ -16,21 +17,48 @@ pub spec fn Trial.is_true_of(self, job: Scenario) -> Bool {
   timeline.ends_at(job, Cluster(job, windows.plan(job.chores, @spacings)).schedules, @job_ticks)
 }
 
-// The first trial has no windows, and the rest are in rising order of spacing.
+// Returns the trials in the order tried. The first has no windows.
 pub fn try_spacings(job: Scenario) -> List<Trial> {
   claim if succeeds { result.size > 0 and result[0].spacings.is_empty() }
   claim if succeeds {
     every trial in result { trial.is_true_of(job) }
   }
 
-  var plans: List<Spacings> = [[]]
-  for spacing in suggested_spacings(job.chores) { plans.push([spacing]) }
+  suggested = suggested_spacings(job.chores)
+  no_windows: Spacings = []
+  var trials = try_plans(job, [no_windows] + extensions(no_windows, suggested))
+  for size in 1..max_spacings {
+    best = fastest(trials).spacings
+    if best.size < size { break }  // No plan of this size gained anything.
+    trials.append(try_plans(job, extensions(best, suggested)))
+  }
+
+  trials
+}
+
+// The plan with one more spacing, for each of the suggested ones that it lacks.
+fn extensions(spacings: Spacings, suggested: [Length]) -> List<Spacings> {
+  var plans = List<Spacings>()
+  for added in suggested {
+    if not spacings.has(added) { plans.push((spacings + [added]).sorted()) }
+  }
+
+  plans
+}
+
+fn try_plans(job: Scenario, plans: [Spacings]) -> List<Trial> {
+  claim if succeeds {
+    result.size == plans.size
+      and every i, trial in result { trial.spacings == plans[i] and trial.is_true_of(job) }
+  }
+
   times =
     parallel.map(plans, spacings => cluster.job_ticks(job, windows.plan(job.chores, spacings)))
   List.filled_by(plans.size, i => Trial { spacings: plans[i], job_ticks: times[i] })
 }
 
-// A tie goes to the earlier trial, so that nothing is postponed for no gain.
+// A tie goes to the earlier trial, so that nothing is postponed and no spacing is added for no
+// gain.
 pub fn fastest(trials: [Trial]) -> Trial {
   claim trials.has(result) and every trial in trials { result.job_ticks <= trial.job_ticks }
 

@@ -1,4 +1,7 @@
+import random
+import ./model
 import ./parser
+import ./samples
 
 fn trials_of(lines: Str) -> List<Trial> {
   try_spacings(parser.parse("nodes 50\nsteps 100\nwork 10 wait all\n{lines}"))
@@ -11,7 +14,7 @@ test "each chore that could fit a window suggests one spacing" {
     chore c period 50 length 5 allowance 900
     chore d period 400 length 5 allowance 3
     """)
-  expect trials.map(trial => trial.spacings) == [[], [50], [400]]
+  expect trials.map(trial => trial.spacings) == [[], [50], [400], [50, 400]]
 }
 
 test "with true clocks, a chore costs the whole cluster only what it costs one node" {
@@ -33,4 +36,23 @@ test "a long chore on one node doesn't keep the others' chores out of the window
     chore flush period 1000 length 40 allowance 100 on 1-49
     """)
   expect 2 * fastest(trials).job_ticks < trials[0].job_ticks
+}
+
+test "the search stops if no windows wins" {
+  trials = trials_of("""
+    chore a period 110 length 10 allowance 110 phase 0
+    chore b period 55 length 1 allowance 55 phase 0
+    """)
+  expect trials.map(trial => trial.spacings) == [[], [55], [110]]
+  expect fastest(trials).spacings.is_empty()
+}
+
+test "the plans that are tried and chosen are the model's" (seed: Int) {
+  var rng = random.new(seed)
+  job = samples.many_allowances(edit rng)
+  trials = try_spacings(job)
+  expected = model.search(job)
+  expect trials.map(trial => (trial.spacings.map(spacing => Int(spacing)), Int(trial.job_ticks)))
+    == expected.tried
+  expect fastest(trials) == trials[expected.chosen]
 }
