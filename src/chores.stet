@@ -22,7 +22,12 @@ pub fn Chore.shares_a_node_with(self, other: Chore) -> Bool {
     any node: u32 { @runs_on(node) and other.runs_on(node) }
   }
 
-  (some(ours), some(theirs)) = (@nodes, other.nodes) else return true
+  @runs_on_any_of(other.nodes)
+}
+
+// As in a chore, none means all nodes.
+pub fn Chore.runs_on_any_of(self, nodes: NodeRange?) -> Bool {
+  (some(ours), some(theirs)) = (@nodes, nodes) else return true
   ours.first <= theirs.last and theirs.first <= ours.last
 }
 

@@ -4,7 +4,7 @@
 // multiple of it. Each gathered chore has a slot at one spacing, and skips as many of those windows
 // as it may, so that it disturbs the job seldom.
 import ./chores { Chore }
-import ./units { Length, Ticks }
+import ./units { Length, NodeRange, Ticks }
 
 pub const max_spacings = 4
 
@@ -37,6 +37,10 @@ pub type Duty {
 
 pub data Plan { spacings: Spacings, duties: List<Frozen<Duty>> }
 
+// The ticks that a slot takes. Every later chore scans these, which is quicker than following the
+// pointers to the duties.
+data Booking { spacing: Length, start: Ticks, end: Ticks, nodes: NodeRange? }
+
 // Gives each chore in turn the earliest slot that's free on its nodes, at the largest spacing that
 // it fits. Those with no node in common run side by side.
 pub fn plan(chores: [Chore], spacings: Spacings) -> Plan {
@@ -65,24 +69,70 @@ pub fn plan(chores: [Chore], spacings: Spacings) -> Plan {
     }
   }
 
-  var duties = List<Frozen<Duty>>()
+  var duties = List<Frozen<Duty>>(), bookings = List<Booking>()
   for id, chore in chores {
-    placement = place_at_largest(chore, spacings, duties)
-    duties.push(Frozen.of(Duty { id, chore, placement }))
+    invariant are_bookings_of(duties, bookings)
+
+    placement = place_at_largest(chore, spacings, bookings, proof_only(duties))
+    duty = Duty { id, chore, placement }
+    if duty.booking() is some(booking) { bookings.push(booking) }
+    duties.push(Frozen.of(duty))
   }
 
   Plan { spacings, duties }
 }
 
 // If the chore fits no spacing, the reason is that of the smallest, which is tried last.
-fn place_at_largest(chore: Chore, spacings: Spacings, duties: [Frozen<Duty>]) -> Placement {
+fn place_at_largest(
+  chore: Chore,
+  spacings: Spacings,
+  bookings: [Booking],
+  duties: ProofOnly<List<Frozen<Duty>>>,
+) -> Placement {
+  proved require are_bookings_of(duties, bookings)
+  claim if result is :gathered(slot) {
+    spacings.has(slot.spacing)
+      and slot.stride % slot.spacing == 0
+      and slot.stride <= min(chore.allowance + 1, chore.period)
+      and fits_at(chore, slot.spacing, slot.offset, duties)
+  }
+
+  claim result.passes_up_nothing(chore, spacings, duties)
+  claim if result is :own(misfit) { misfit.is_true_of(chore, spacings.first(), duties) }
+
   var placement = Placement.own(:no_windows)
   for spacing in reverse spacings {
-    placement = place(chore, spacing, first_opening(chore, spacing, duties))
+    placement = place(chore, spacing, first_opening(chore, spacing, bookings))
     if placement is :gathered(_) { break }
   }
 
   placement
+}
+
+fn Duty.booking(self) -> Booking? {
+  :gathered(slot) = @placement else return none
+  end = slot.offset + @chore.length
+  Booking { spacing: slot.spacing, start: slot.offset, end, nodes: @chore.nodes }
+}
+
+// Every slot is booked, and nothing else is.
+spec fn are_bookings_of(duties: [Frozen<Duty>], bookings: [Booking]) -> Bool {
+  (every duty in duties {
+    if duty.placement is :gathered(_) {
+      any booking in bookings { booking.is_for(duty) }
+    }
+  })
+    and every booking in bookings {
+      any duty in duties { booking.is_for(duty) }
+    }
+}
+
+spec fn Booking.is_for(self, duty: Frozen<Duty>) -> Bool {
+  duty.placement is :gathered(slot)
+    and @spacing == slot.spacing
+    and @start == slot.offset
+    and @end == slot.offset + duty.chore.length
+    and @nodes == duty.chore.nodes
 }
 
 // Every use of its slot, if it has one, is inside a window. No use has to hold two runs.
@@ -151,24 +201,28 @@ spec fn Duty.leaves_room_for(self, chore: Chore, spacing: Length, offset: Int) -
     or offset + chore.length <= slot.offset
 }
 
+fn Booking.blocks(self, chore: Chore, spacing: Length, offset: Ticks) -> Bool {
+  offset < @end
+    and @start < offset + chore.length
+    and @spacing == spacing
+    and chore.runs_on_any_of(@nodes)
+}
+
 // The earliest offset at which the chore would overlap none of this spacing's slots on its nodes.
-fn first_opening(chore: Chore, spacing: Length, duties: [Frozen<Duty>]) -> Ticks {
-  claim every duty in duties { duty.leaves_room_for(chore, spacing, result) }
+fn first_opening(chore: Chore, spacing: Length, bookings: [Booking]) -> Ticks {
+  claim every booking in bookings { not booking.blocks(chore, spacing, result) }
   claim every earlier in 0..result {
-    any duty in duties { not duty.leaves_room_for(chore, spacing, earlier) }
+    any booking in bookings { booking.blocks(chore, spacing, earlier) }
   }
 
   // The slots aren't in order, so moving past one may run into another that was clear before.
   var offset: Ticks = 0
   loop {
     tried = offset
-    for duty in duties {
+    for booking in bookings {
       invariant offset >= tried
 
-      :gathered(slot) = duty.placement else continue
-      end = slot.offset + duty.chore.length
-      overlaps = offset < end and slot.offset < offset + chore.length and slot.spacing == spacing
-      if overlaps and chore.shares_a_node_with(duty.chore) { offset = end }
+      if booking.blocks(chore, spacing, offset) { offset = booking.end }
     }
 
     if offset == tried { return offset }
