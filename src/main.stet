@@ -50,6 +50,15 @@ fn study(take job: Scenario, fixed_spacings: Spacings?) -> Report {
   Report { job, trials, plan, scattered, aligned }
 }
 
+// Giving the chosen plan's spacings finds all that the search did, apart from its trials. This
+// is only here for its claim.
+pub fn chosen_plan_can_be_given(job: Scenario) -> Bool {
+  claim if succeeds { result }
+
+  searched = study(job, none)
+  study(job, searched.plan.spacings) == Report { ..searched, trials: [] }
+}
+
 fn report_error(exit_code: u8, message: Str) -> u8 {
   io.report(exit_code, "lineup: {system.unquoted_line(message)}")
 }

@@ -24,10 +24,15 @@ pub fn try_spacings(job: Scenario) -> List<Trial> {
     every trial in result { trial.is_true_of(job) }
   }
 
+  // No plan is listed twice, so only one can be marked as chosen.
+  claim if succeeds { has_no_repeats(result) }
+
   suggested = suggested_spacings(job.chores)
   no_windows: Spacings = []
   var trials = try_plans(job, [no_windows] + extensions(no_windows, suggested))
   for size in 1..max_spacings {
+    invariant has_no_repeats(trials) and every trial in trials { trial.spacings.size <= size }
+
     best = fastest(trials).spacings
     if best.size < size { break }  // No plan of this size gained anything.
     trials.append(try_plans(job, extensions(best, suggested)))
@@ -36,10 +41,27 @@ pub fn try_spacings(job: Scenario) -> List<Trial> {
   trials
 }
 
+spec fn has_no_repeats(trials: [Trial]) -> Bool {
+  every later in 0..trials.size, earlier in 0..later {
+    trials[earlier].spacings != trials[later].spacings
+  }
+}
+
 // The plan with one more spacing, for each of the suggested ones that it lacks.
 fn extensions(spacings: Spacings, suggested: [Length]) -> List<Spacings> {
+  proved require every later in 0..suggested.size, earlier in 0..later {
+    suggested[earlier] < suggested[later]
+  }
+
+  claim every plan in result { plan.size == spacings.size + 1 }
+  claim every later in 0..result.size, earlier in 0..later { result[earlier] != result[later] }
+
   var plans = List<Spacings>()
-  for added in suggested {
+  for done, added in suggested {
+    invariant every plan in plans {
+      every spacing in plan { spacings.has(spacing) or suggested[..done].has(spacing) }
+    }
+
     if not spacings.has(added) { plans.push((spacings + [added]).sorted()) }
   }
 
