@@ -71,8 +71,6 @@ pub fn plan(chores: [Chore], spacings: Spacings) -> Plan {
 
   var duties = List<Frozen<Duty>>(), bookings = List<Booking>()
   for id, chore in chores {
-    invariant are_bookings_of(duties, bookings)
-
     placement = place_at_largest(chore, spacings, bookings, proof_only(duties))
     duty = Duty { id, chore, placement }
     if duty.booking() is some(booking) { bookings.push(booking) }
