@@ -42,3 +42,8 @@ tr -d , < report | awk '
     exit failed
   }
 '
+
+# The search chooses two spacings, and giving them prints the same report without their table.
+grep -q '^50,000 + 500,000 .* chosen$' report
+"$PROGRAM" scenario --nodes --chain --spacing 500_000+50_000 > given
+sed '/Window spacing/,/^$/d' report | cmp - given
