@@ -5,8 +5,11 @@ A parallel job waits for its slowest node at every step, so brief kernel chores 
     stet build -o tmp/lineup
     tmp/lineup examples/plasma.txt
     tmp/lineup examples/line.txt --spacing 30 --chain --nodes
+    tmp/lineup examples/plasma.txt --spacing 2_000+10_000
 
-`--spacing TICKS` sets how often a window opens. Without it, `lineup` simulates one spacing for each chore, and also no windows, and takes the fastest. `--chain` lists every delay in full, and `--nodes` lists each node's ticks. The file `-` is standard input. The exit code is 1 for an invalid scenario, 2 for a bad option or an unreadable file, 3 for lost output, and 102 if memory runs out. A closed pipe ends it quietly with 141.
+A *plan* has up to four *spacings*, and each spacing has its own windows, which open that many ticks apart. Close windows suit a chore that must start soon, and distant ones have room for a long chore. `--spacing` gives one to four different spacings, joined by `+` in any order. A number may have underscores, but not commas. Without it, `lineup` simulates one spacing for each chore, and also no windows, and takes the fastest. If that has windows, it then adds whichever other spacing gains most, until none gains anything or the plan has four.
+
+`--chain` lists every delay in full, and `--nodes` lists each node's ticks. The file `-` is standard input. The exit code is 1 for an invalid scenario, 2 for a bad option or an unreadable file, 3 for lost output, and 102 if memory runs out. A closed pipe ends it quietly with 141.
 
 ## The scenario
 
@@ -29,6 +32,8 @@ Times are whole ticks, in any unit that you like. Nodes are numbered from 0. `no
 
 `on` takes a range or one node, and without it a line covers all nodes.
 
+In the file's order, each chore goes to the largest spacing at which it fits, or else keeps its own schedule. A chore that's listed earlier has first claim on a full window, so **list the costliest chores first.**
+
 | Pattern | A node waits for |
 |-|-|
 | `all`, `none` | every other node, or no other |
@@ -42,24 +47,43 @@ Times are whole ticks, in any unit that you like. Nodes are numbered from 0. `no
 This is part of the report on examples/plasma.txt:
 
     Simulated 10,000 steps on 4,096 nodes.
-    Recovered 5,181,960 ticks: 33.0% of the job's time, and 91.2% of its delay.
+    Recovered 5,346,057 ticks: 34.1% of the job's time, and 94.0% of its delay.
 
-    A window of 3,045 ticks opens every 10,000.
+                         Window spacing  job's time
+                             no windows  15,685,090
+                                  2,000  11,672,333
+                                 10,000  10,503,130
+                                 50,000  10,596,829
+                                500,000  11,546,188
+                              1,000,000  14,243,502
+                         2,000 + 10,000  10,339,101
+                        10,000 + 50,000  10,503,130
+                       10,000 + 500,000  10,503,130
+                     10,000 + 1,000,000  10,503,130
+                2,000 + 10,000 + 50,000  10,339,033  chosen
+               2,000 + 10,000 + 500,000  10,339,101
+             2,000 + 10,000 + 1,000,000  10,339,101
+      2,000 + 10,000 + 50,000 + 500,000  10,339,033
+    2,000 + 10,000 + 50,000 + 1,000,000  10,339,033
+
+    A window of 40 ticks opens every 2,000.
+    A window of 25 ticks opens every 10,000.
+    A window of 3,020 ticks opens every 50,000.
     Chore      allowance  most used       runs  pending  schedule
-    timer              0          0  4,302,079        0  its own: can't wait for a window
-    balance       10,000      9,998    860,160      254  slot at +0, every 10,000
-    reclaim       50,000     49,996    172,034       52  slot at +25, every 50,000
-    heartbeat      2,000          0     43,009        0  its own: can't wait for a window
-    flush        500,000    499,982     42,984       13  slot at +145, every 500,000
-    monitor    1,000,000    996,183        512       25  slot at +545, every 1,000,000
+    timer              0          0  4,234,861        0  its own: can't wait for a window
+    balance       10,000      9,998    846,201      744  slot at +0, every 10,000 (spacing 10,000)
+    reclaim       50,000     49,993    168,777      684  slot at +0, every 50,000 (spacing 50,000)
+    heartbeat      2,000      1,999     42,335        3  slot at +0, every 2,000 (spacing 2,000)
+    flush        500,000    499,957     40,960    1,340  slot at +120, every 500,000 (spacing 50,000)
+    monitor    1,000,000    996,158        512       17  slot at +520, every 1,000,000 (spacing 50,000)
 
     Delay caused by  scattered  aligned
-    flush            3,693,927    8,400
+    flush            3,693,927    8,000
     monitor          1,795,780   25,000
-    reclaim            105,790   25,304
-    balance             58,175   22,381
-    timer               23,940   29,897
-    heartbeat            7,478  392,148
+    reclaim            105,790   25,999
+    balance             58,175   17,298
+    timer               23,940   57,660
+    heartbeat            7,478  205,076
 
     The scattered job's chain has 19,609 delays. The longest:
     Step  chore    ticks  its node > the nodes that waited in turn
@@ -69,37 +93,41 @@ This is part of the report on examples/plasma.txt:
      117  monitor  2,500  195 > 1562
      154  monitor  2,500  68
 
+*Aligned* means the whole plan. A spacing that holds no slot gets no "A window of" line, and a chore that fits no spacing is given the smallest one's reason.
+
 The job's *delay* is its time beyond what it would take with no chores. Its *chain* leads back from the last node to finish, through the neighbor that ended each wait. Only chores on that chain are blamed, and their ticks add up to the delay. Removing one may gain less than its share, since another chain can take over. *Pending* counts runs that were postponed past the job's end, and *most used* is the longest postponement of any run, including those.
 
-That example takes 3 seconds and 110 MB on four cores. With 64,000 nodes it takes 85 seconds and 1.5 GB. The time grows with nodes times waits, the chores' runs and the spacings tried, and not with the number of ticks. Setting up each spacing also takes time for nodes times `chore` and `clock` lines, and for chores squared, so 64,000 `clock` lines add some 4 seconds. The chain takes memory for each wait and each delay: ten million of each need 800 MB.
+That example takes 6 seconds and 110 MB on four cores. With 64,000 nodes it takes 200 seconds and 1.5 GB, or 70 seconds with one spacing given. The time grows with nodes times waits, the chores' runs and the plans tried, and not with the number of ticks. Setting up each plan also takes time for nodes times `chore` and `clock` lines, and for chores squared, so 64,000 `clock` lines add some 4 seconds. The chain takes memory for each wait and each delay: ten million of each need 800 MB.
 
 ## What's proved
 
-src/timeline.stet says what each node does with each tick, one tick at a time. The simulator, which jumps between events, is proved to give the same job time and the same ticks for each node, on a cluster and a job of any size. The rules below are numbered as in NOTES.md.
+src/timeline.stet says what each node does with each tick, one tick at a time. The simulator, which jumps between events, is proved to give the same job time and the same ticks for each node, on a cluster and a job of any size and under any plan. The rules below are numbered as in NOTES.md.
 
 1. Each node gets one timer for each of its chores. No run starts before it's due or beyond its allowance, and none is skipped: a node does no work until every run that should have started has had its whole length. An allowance limits the start alone: chores that overlap share the processor, and so end later.
-2. A chore is gathered if and only if it fits, as NOTES.md defines that, and gets the earliest slot that's free. One that isn't gathered starts exactly when it's due, and the reason given for it is true. By a node's own clock, every use of a slot lies inside a window of the width that's reported, and no two slots on that node overlap.
+2. A chore is gathered if and only if it fits one of the plan's spacings, as NOTES.md defines that, and gets the earliest free slot at the largest spacing that it fits. One that isn't gathered starts exactly when it's due, and the reason given for it is true of the smallest spacing. By a node's own clock, every use of a slot lies inside one of its spacing's windows, of the width that's reported, and no two of that spacing's slots on that node overlap.
 3. Each node's work is exactly the job's, its chores are exactly the ticks that they took, and the rest of the job's time is waiting.
 4. A node passes a wait on the very tick that the last of its required neighbors arrives, and from then on only chores keep it from its work.
 5. The delays on the chain add up to exactly the job's delay. The chain ends on a node that's last to finish, and at each wait it comes from a required neighbor whose arrival ended that wait, or stays on its node.
-6. The time reported for each spacing is the job's time under that spacing. When the command chooses, the aligned job is no slower than the scattered one, or than any spacing that it tried.
+6. The time reported for each plan is the job's time under that plan, and no plan is listed twice. When the command chooses, the aligned job is no slower than the scattered one, or than any plan that it lists.
+7. Given the chosen plan's spacings, the command finds the same slots and the same results, with no trials. Reading them in any order, and printing the same text, are only tested.
 
-The proofs begin with a scenario that has been read, and end with the numbers that are handed to the report. They cover runs that finish, and not one that's refused, panics or runs out of memory. They take `Chore.runs_on` as the meaning of `on`, and a wait's bands as the meaning of a grid.
+The proofs begin with a scenario and spacings that have been read, and end with the numbers that are handed to the report. They cover runs that finish, and not one that's refused, panics or runs out of memory. They take `Chore.runs_on` as the meaning of `on`, and a wait's bands as the meaning of a grid.
 
 ## What's only tested
 
-A second simulator, src/model.tests, is written from NOTES.md and shares no code with the first. It lays out its own slots, goes tick by tick and traces its own chain. They're compared on generated scenarios with drawn phases and clocks, of up to 90 nodes for 6 steps, or 6 nodes for 120. That checks the timeline itself, and also:
+A second simulator, src/model.tests, is written from NOTES.md and shares no code with the first. It lays out its own slots, goes tick by tick, traces its own chain and does its own search. They're compared on generated scenarios with drawn phases, clocks and plans, of up to 90 nodes for 6 steps, or 6 nodes for 120. That checks the timeline itself, and also:
 
 - which chore and step each delay is blamed on, and which node the chain takes at a tie
 - the counts of runs and of pending runs, and the longest postponement
-- the printed rows of spacings, chores, nodes and delays, with their routes
+- which plans are tried and in what order, which wins a tie, and when the search stops
+- the printed rows of plans, windows, chores, nodes and delays, with their routes
 
 Other tests cover:
 
 - working out a grid's neighbors from its shape, for up to 4x4x4
-- that drawn phases and clock errors are well spread, and the same under every spacing
-- which spacings are tried, and which wins a tie
+- that drawn phases and clock errors are well spread, and the same under every plan
+- reading `--spacing`, and refusing a bad one
 - reading the scenario, refusing one that's overloaded or too long, and the rest of the report
-- the sums in the built program's report on 8,000 nodes
+- the sums in the built program's report on 8,000 nodes, and that giving its chosen spacings prints it again
 
 It's checked at run time that no number overflows, and that no index is out of range.
