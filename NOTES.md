@@ -1,7 +1,7 @@
 # Notes
 
 ## Open questions
-None.
+- What should `with` do when the leader's windows are too far apart for the chore? The ticket doesn't say. For now the chore can't join, and is placed as if it had no `with`. Joining would postpone it beyond its allowance, against rule 1, or put two of its runs in a slot that holds one, and the leader may not be moved to suit it.
 
 ## Rules that must always hold
 1. Under any plan, no chore starts before it's due, is postponed beyond its allowance, or is skipped.
@@ -11,17 +11,23 @@ None.
 5. The ticks blamed on chores add up to exactly the job's delay.
 6. The plan that the command chooses is no slower than any that it lists, so its windows never make the job slower.
 7. Giving the chosen plan's spacings to `--spacing`, in any order, prints the same report without the table of spacings.
+8. A chore that's shown with its leader has its slot in exactly the windows that the leader's slot is in.
+9. Under a given plan, `with` never moves the leader, or any chore on an earlier line.
+10. A scenario with no `with` is placed and reported just as if `with` didn't exist.
 
 ## Other rules
 - A plan has up to four spacings, which needn't divide each other. Each has its own windows, which open when a node's clock shows a multiple of it.
 - A chore fits a spacing if its allowance is at least the spacing less one tick, its period is at least the spacing, and its nodes are all free of that spacing's other slots for its whole length, before the next window opens. So the whole chore is gathered or not, and never just some of its runs.
-- In the file's order, each chore goes to the largest spacing that it fits. One that fits none is given the smallest spacing's reason.
+- In the file's order, each chore joins its leader if it can, or else goes to the largest spacing that it fits. One that fits none is given the smallest spacing's reason, and the report doesn't say why it couldn't join.
+- `with NAME` comes last on a `chore` line, and names a chore on an earlier line, which may have a leader too. Any other name, or none, makes the scenario invalid.
+- A chore can join if its leader is gathered, it fits the leader's spacing, its allowance is at least the leader's "every" less one tick, and its period is at least that "every". The two needn't share a node.
+- A chore that joins takes the spacing and the "every" that its leader was given, whether or not that leader joined its own. It does so even if it fits a larger spacing, or the job is slower for it. Its schedule then ends in `, with NAME`.
 - Each slot takes the earliest ticks that are free on all of its nodes, even between other slots, so chores with no node in common may use the same ticks. Slots at different spacings may overlap.
 - When a window is full, the chore that's listed later gives way, however much it delays the job. Slots aren't moved to make room, and no other order is tried.
-- A gathered chore uses every nth window of its spacing, for the largest n that its allowance and its period permit. Postponing a run doesn't move the next one's due time.
+- A gathered chore that hasn't joined a leader uses every nth window of its spacing, for the largest n that its allowance and its period permit. Postponing a run doesn't move the next one's due time.
 - Chores that overlap on a node each start on their own tick and share the processor, which holds up the node for the sum of their lengths. An allowance limits when a chore starts, and not when it ends.
 - A clock error is a fixed offset, and not a drift. A kernel doesn't know its error, so it opens its windows early or late by that much.
-- The spacing that a chore suggests is the smaller of its allowance and its period, or its period if the allowance is one tick short of that. Other spacings aren't tried, and may be better.
+- The spacing that a chore suggests is the smaller of its allowance and its period, or its period if the allowance is one tick short of that. That's so even if it has a leader. Other spacings aren't tried, and may be better.
 - The search begins with no windows and each suggested spacing alone. A tie goes to no windows, and then to the closer spacing. If no windows wins, it stops.
 - Each later round tries the best plan with one more suggested spacing, in rising order. The round's fastest becomes the best only if it's strictly faster, and a tie within the round goes to the smaller added spacing. The search stops when a round gains nothing, nothing is left to add, or the best plan has four spacings.
 - `--spacing` takes one to four different spacings from 1 to 10^18, joined by `+`, in any order and with any underscores. Anything else is a bad option, including `+30`, whose first part is empty.
