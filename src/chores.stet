@@ -8,6 +8,7 @@ pub data Chore {
   allowance: Ticks,          // how long after it falls due a run may start
   phase: Ticks? = none,      // when it falls due by each node's clock, or none if that's random
   nodes: NodeRange? = none,  // where it runs, or none for everywhere
+  leader: Size? = none,      // the position of an earlier chore, whose windows it's to join
 }
 
 pub fn Chore.runs_on(self, node: Int) -> Bool {

@@ -135,6 +135,24 @@ test "each failure has a message and an exit code" with scenarios {
   })
 }
 
+test "a leader has to be a chore on an earlier line" with scenarios {
+  flush = "chore flush period 60 length 4 allowance 30"
+  scrub = "chore scrub period 60 length 4 allowance 40"
+  (lines, message) = each(
+    ("{scrub} with flush\n{flush}", "line 4: there's no chore named flush on an earlier line"),
+    ("{flush}\n{scrub} with scrub", "line 5: there's no chore named scrub on an earlier line"),
+    ("{flush}\n{scrub} with flsh", "line 5: there's no chore named flsh on an earlier line"),
+    (
+      "{flush}\n{scrub} on 1 with",
+      "line 5: expected the name of an earlier chore, but found the end of the line",
+    ),
+  )
+  with_tool(() => {
+    expect run_command("-", input: "nodes 2\nsteps 3\nwork 10 wait all\n{lines}\n")
+      == failure(1, message)
+  })
+}
+
 // The words of each row of the table that follows a line, or nothing if there's no such line.
 fn rows_after(heading: Str, output: Str) -> List<Text> {
   lines = output.lines()

@@ -70,7 +70,7 @@ fn Draft.add_setting(edit self, nodes: NodeCount, edit words: Words) {
     words.keyword("wait")
     @stages.push(Stage { work, wait: read_wait(nodes, edit words) })
   } else if words.accept("chore") {
-    chore = read_chore(nodes, edit words)
+    chore = read_chore(nodes, @chores, edit words)
     if @chores.any(other => other.name == chore.name) {
       fail Invalid { message: "there's already a chore named {chore.name}" }
     }
@@ -152,7 +152,7 @@ fn read_links(nodes: NodeCount, edit words: Words) -> List<Band> {
   bands
 }
 
-fn read_chore(nodes: NodeCount, edit words: Words) -> Chore {
+fn read_chore(nodes: NodeCount, earlier: [Chore], edit words: Words) -> Chore {
   name = words.next("the chore's name")
   if name.chars.any(char => char.is_unsafe_to_print()) {
     fail Invalid { message: "a chore's name can't have control characters" }
@@ -168,7 +168,14 @@ fn read_chore(nodes: NodeCount, edit words: Words) -> Chore {
   var chore = Chore { name, period, length, allowance }
   if words.accept("phase") { chore.phase = words.number("the phase", 0, period - 1) }
   if words.accept("on") { chore.nodes = read_range(nodes, edit words) }
+  if words.accept("with") { chore.leader = read_leader(earlier, edit words) }
   chore
+}
+
+fn read_leader(earlier: [Chore], edit words: Words) -> Size {
+  name = words.next("the name of an earlier chore")
+  earlier.find_where(chore => chore.name == name)
+    else fail Invalid { message: "there's no chore named {name} on an earlier line" }
 }
 
 fn read_clocks(nodes: NodeCount, edit words: Words) -> Clocks {

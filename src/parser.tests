@@ -13,7 +13,7 @@ test "every part of the format" {
     work 6 wait torus 2x3
     work 7 wait links 2:0,1 5:2
     chore timer period 100 length 2 allowance 0
-    chore flush period 900 length 30 allowance 500 phase 40 on 1-3
+    chore flush period 900 length 30 allowance 500 phase 40 on 1-3 with timer
     clock within 5
     clock ahead 6 on 2
     clock behind 7 on 4-5
@@ -42,6 +42,7 @@ test "every part of the format" {
         allowance: 500,
         phase: 40,
         nodes: NodeRange { first: 1, last: 3 },
+        leader: 0,
       },
     ],
     clocks: [
@@ -94,6 +95,36 @@ test "lines that are valid alone may not be together" {
   expect line_refusal("work {max_ticks / 2 - 1} wait all") == "accepted"
   expect line_refusal("work {max_ticks / 2} wait all")
     == "the job has more than 1,000,000,000,000,000,000 ticks of work"
+}
+
+const light = "period 100 length 1 allowance 0"
+
+test "a leader may have a leader, several followers or any name" {
+  job = parse("""
+    nodes 4
+    steps 2
+    chore a {light}
+    work 1 wait all
+    chore with {light} with a
+    chore c {light} phase 3 with with
+    chore d {light} on 2 with a  # and a comment
+    chore e {light}  # with a
+    """)
+  expect job.chores.map(chore => chore.leader) == [none, some(0), some(1), some(0), none]
+}
+
+fn ending_refusal(ending: Str) -> Text {
+  line_refusal("chore first {light}\nchore own {light} {ending}\nchore later {light}")
+}
+
+test ending_refusal {
+  "with first"            => "accepted"
+  "with"                  => "line 5: expected the name of an earlier chore, but found the end of the line"
+  "with First"            => "line 5: there's no chore named First on an earlier line"
+  "with own"              => "line 5: there's no chore named own on an earlier line"
+  "with later"            => "line 5: there's no chore named later on an earlier line"
+  "with first on 1"       => `line 5: expected the end of the line, but found "on"`
+  "with first with first" => `line 5: expected the end of the line, but found "with"`
 }
 
 test parse_spacings {
