@@ -97,7 +97,7 @@ fn new_node(job: Scenario, id: Int) -> Node {
 fn ids(job: Scenario) -> List<Int> { List.filled_by(job.nodes, id => id) }
 
 // A gathered chore may start this far into every nth window of its spacing.
-pub data Slot { spacing: Int, offset: Int, stride: Int }
+pub data Slot { spacing: Int, offset: Int, stride: Int, has_joined: Bool = false }
 
 // Returns each chore's slot, or none if it keeps its own schedule. The spacings are in any order.
 pub fn lay_out(job: Scenario, spacings: [Int]) -> List<Slot?> {
@@ -106,7 +106,7 @@ pub fn lay_out(job: Scenario, spacings: [Int]) -> List<Slot?> {
   for chore in job.chores {
     hosts = ids(job).filter(id => is_host(id, chore))
     choices = spacings.filter_map(spacing => free_slot(chore, hosts, spacing, taken))
-    choice = choices.max_by(slot => slot.spacing)
+    choice = slot_with_leader(chore, slots, choices) else choices.max_by(slot => slot.spacing)
     if choice is some(slot) {
       taken.extend(ticks_of(slot.spacing, hosts, slot.offset, chore.length))
     }
@@ -115,6 +115,15 @@ pub fn lay_out(job: Scenario, spacings: [Int]) -> List<Slot?> {
   }
 
   slots
+}
+
+// `choices` has the slot that it would take alone at each spacing that it fits. Each of those skips
+// as many windows as the chore can.
+fn slot_with_leader(chore: Chore, slots: [Slot?], choices: [Slot]) -> Slot? {
+  leaders = try slots[try chore.leader]
+  alone = try choices.first_where(slot => slot.spacing == leaders.spacing)
+  if alone.stride < leaders.stride { return none }
+  Slot { ..leaders, offset: alone.offset, has_joined: true }
 }
 
 fn free_slot(chore: Chore, hosts: [Int], spacing: Int, taken: Set<(Int, Int, Int)>) -> Slot? {

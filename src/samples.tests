@@ -92,7 +92,12 @@ fn any_chore(id: Int, shape: Shape, nodes: Int, edit rng: Rng) -> Chore {
     allowance: rng.below(40 * scale),
     phase: if rng.chance(0.5) { rng.below(2 * period) } else { none },
     nodes: if rng.chance(0.4) { any_range(nodes, edit rng) } else { none },
+    leader: any_leader(id, edit rng),
   }
+}
+
+pub fn any_leader(id: Int, edit rng: Rng) -> Size? {
+  if id > 0 and rng.chance(0.4) { rng.below(id) } else { none }
 }
 
 // A line of `clock within`, `clock ahead` or `clock behind`.

@@ -2,7 +2,8 @@
 //
 // Each of a plan's spacings has its own windows, which open whenever a node's clock shows a
 // multiple of it. Each gathered chore has a slot at one spacing, and skips as many of those windows
-// as it may, so that it disturbs the job seldom.
+// as it may, so that it disturbs the job seldom. One that joins a leader skips the same windows as
+// the leader, so that they disturb the job together.
 import ./chores { Chore }
 import ./units { Length, NodeRange, Ticks }
 
@@ -14,7 +15,12 @@ pub type Spacings = List<Length>
 
 // A chore may start when its node's clock shows `offset` plus a multiple of `stride`. That's in one
 // of the windows that open every `spacing`.
-pub data Slot { spacing: Length, stride: Length, offset: Ticks }
+pub data Slot {
+  spacing: Length,
+  stride: Length,
+  offset: Ticks,
+  leader: Size? = none,  // the chore whose windows these are, if it has joined one
+}
 
 // Why a chore keeps its own schedule.
 pub table Misfit  | reason: Str {
@@ -41,8 +47,8 @@ pub data Plan { spacings: Spacings, duties: List<Frozen<Duty>> }
 // pointers to the duties.
 data Booking { spacing: Length, start: Ticks, end: Ticks, nodes: NodeRange? }
 
-// Gives each chore in turn the earliest slot that's free on its nodes, at the largest spacing that
-// it fits. Those with no node in common run side by side.
+// Gives each chore in turn the earliest slot that's free on its nodes, in its leader's windows or
+// else at the largest spacing that it fits. Those with no node in common run side by side.
 pub fn plan(chores: [Chore], spacings: Spacings) -> Plan {
   // Every chore is in the plan, just as it was given.
   claim result.duties.size == chores.size
@@ -71,13 +77,27 @@ pub fn plan(chores: [Chore], spacings: Spacings) -> Plan {
 
   var duties = List<Frozen<Duty>>(), bookings = List<Booking>()
   for id, chore in chores {
-    placement = place_at_largest(chore, spacings, bookings, proof_only(duties))
+    placement = join_leader(chore, bookings, duties)
+      else place_at_largest(chore, spacings, bookings, proof_only(duties))
     duty = Duty { id, chore, placement }
     if duty.booking() is some(booking) { bookings.push(booking) }
     duties.push(Frozen.of(duty))
   }
 
   Plan { spacings, duties }
+}
+
+// Gives a chore a slot in the very windows that its leader uses, if it can use them.
+fn join_leader(chore: Chore, bookings: [Booking], duties: [Frozen<Duty>]) -> Placement? {
+  leader = try chore.leader
+  :gathered(theirs) = duties[leader].placement else return none
+
+  // The leader may skip more windows than this chore can.
+  if chore.allowance < theirs.stride - 1 or chore.period < theirs.stride { return none }
+
+  offset = first_opening(chore, theirs.spacing, bookings)
+  if offset + chore.length > theirs.spacing { return none }
+  Placement.gathered(Slot { spacing: theirs.spacing, stride: theirs.stride, offset, leader })
 }
 
 // If the chore fits no spacing, the reason is that of the smallest, which is tried last.

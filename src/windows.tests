@@ -9,13 +9,13 @@ fn chore(period: Length, length: Length, allowance: Ticks) -> Chore {
 }
 
 test place {
-  chore(100, 5, 9), 10, 0   => :gathered(Slot { spacing: 10, stride: 10, offset: 0 })
+  chore(100, 5, 9), 10, 0   => :gathered(Slot { spacing: 10, stride: 10, offset: 0, leader: none })
   chore(100, 5, 8), 10, 0   => :own(:short_allowance)
-  chore(100, 5, 38), 10, 5  => :gathered(Slot { spacing: 10, stride: 30, offset: 5 })
-  chore(100, 5, 39), 10, 5  => :gathered(Slot { spacing: 10, stride: 40, offset: 5 })
+  chore(100, 5, 38), 10, 5  => :gathered(Slot { spacing: 10, stride: 30, offset: 5, leader: none })
+  chore(100, 5, 39), 10, 5  => :gathered(Slot { spacing: 10, stride: 40, offset: 5, leader: none })
   chore(100, 5, 39), 10, 6  => :own(:no_room)
-  chore(25, 5, 1000), 10, 0 => :gathered(Slot { spacing: 10, stride: 20, offset: 0 })
-  chore(10, 5, 1000), 10, 0 => :gathered(Slot { spacing: 10, stride: 10, offset: 0 })
+  chore(25, 5, 1000), 10, 0 => :gathered(Slot { spacing: 10, stride: 20, offset: 0, leader: none })
+  chore(10, 5, 1000), 10, 0 => :gathered(Slot { spacing: 10, stride: 10, offset: 0, leader: none })
   chore(9, 5, 1000), 10, 0  => :own(:short_period)
 }
 
@@ -30,7 +30,13 @@ test "slots follow one another, and a misfit takes no room" {
   ]
 }
 
-test "with no windows, every chore keeps its own schedule" (chores: List<Chore>) {
+test "with no windows, every chore keeps its own schedule" (drawn: List<Chore>) {
+  // The parser only accepts an earlier chore as a leader.
+  var chores = drawn
+  for id, edit listed in chores {
+    listed.leader = if id > 0 { listed.leader.map(leader => leader % id) } else { none }
+  }
+
   expect plan(chores, []).duties.all(duty => duty.placement == :own(:no_windows))
 }
 
@@ -86,10 +92,56 @@ test "a chore that fits no spacing has the smallest one's reason" {
     == [:own(:short_allowance), :own(:short_period), :own(:no_room)]
 }
 
+fn following(leader: Size, follower: Chore) -> Chore { Chore { ..follower, leader } }
+
+// Its leader has the first 4 ticks of every third window at the smaller spacing.
+fn follower_placement(period: Length, length: Length, allowance: Ticks) -> Placement {
+  listed = [chore(90, 4, 30), following(0, chore(period, length, allowance))]
+  plan(listed, [10, 50]).duties[1].placement
+}
+
+test follower_placement {
+  // It joins, even if it could skip more windows or take a larger spacing.
+  30, 6, 29 => :gathered(Slot { spacing: 10, stride: 30, offset: 4, leader: 0 })
+  90, 6, 45 => :gathered(Slot { spacing: 10, stride: 30, offset: 4, leader: 0 })
+  90, 6, 90 => :gathered(Slot { spacing: 10, stride: 30, offset: 4, leader: 0 })
+  // It can't wait that long, or falls due more often.
+  30, 6, 28 => :gathered(Slot { spacing: 10, stride: 20, offset: 4, leader: none })
+  29, 6, 29 => :gathered(Slot { spacing: 10, stride: 20, offset: 4, leader: none })
+  30, 6, 8  => :own(:short_allowance)
+  9, 6, 29  => :own(:short_period)
+  // The window has no room for it.
+  90, 7, 90 => :gathered(Slot { spacing: 50, stride: 50, offset: 0, leader: none })
+  30, 7, 29 => :own(:no_room)
+}
+
+test "a chore joins the windows that its leader was given, whether or not that one joined" {
+  listed = [
+    chore(90, 1, 0),
+    following(0, chore(90, 1, 30)),
+    following(1, chore(90, 1, 60)),
+    following(2, chore(90, 1, 90)),
+    following(3, chore(90, 1, 20)),
+    following(4, chore(90, 1, 90)),
+  ]
+  expect plan(listed, [10]).duties.map(duty => duty.placement) == [
+    :own(:short_allowance),
+    :gathered(Slot { spacing: 10, stride: 30, offset: 0 }),
+    :gathered(Slot { spacing: 10, stride: 30, offset: 1, leader: 1 }),
+    :gathered(Slot { spacing: 10, stride: 30, offset: 2, leader: 2 }),
+    :gathered(Slot { spacing: 10, stride: 20, offset: 3 }),
+    :gathered(Slot { spacing: 10, stride: 20, offset: 4, leader: 4 }),
+  ]
+}
+
 fn slots_of(planned: Plan) -> List<model.Slot?> {
   planned.duties.map(duty => match duty.placement {
-    :gathered(slot) =>
-      some(model.Slot { spacing: slot.spacing, offset: slot.offset, stride: slot.stride })
+    :gathered(slot) => some(model.Slot {
+      spacing: slot.spacing,
+      offset: slot.offset,
+      stride: slot.stride,
+      has_joined: slot.leader is not none,
+    })
     :own(_) => none
   })
 }
@@ -114,4 +166,36 @@ test "the slots are the model's in a crowded window" (seed: Int) {
   spacings = samples.spacings_up_to(each(12, 50), edit rng)
   expect slots_of(plan(crowd, spacings))
     == model.lay_out(Scenario { ..job, chores: crowd }, spacings)
+}
+
+// Their periods and allowances are close, so that many just can or just can't join.
+fn crowd_with_leaders(nodes: Int, edit rng: random.Rng) -> List<Chore> {
+  List.filled_by(12, id => Chore {
+    ..chore(rng.between(10, 30), rng.between(1, 4), rng.between(5, 30)),
+    nodes: samples.any_range(nodes, edit rng),
+    leader: samples.any_leader(id, edit rng),
+  })
+}
+
+test "the slots are the model's in a crowd with leaders" (seed: Int) {
+  var rng = random.new(seed)
+  job = samples.scenario(:busy, edit rng)
+  crowd = crowd_with_leaders(job.nodes, edit rng)
+  spacings = samples.spacings_up_to(each(12, 30), edit rng)
+  expect slots_of(plan(crowd, spacings))
+    == model.lay_out(Scenario { ..job, chores: crowd }, spacings)
+}
+
+test "a leader moves no earlier chore, and no chore at all unless it's joined" (seed: Int) {
+  var rng = random.new(seed)
+  crowd = crowd_with_leaders(8, edit rng)
+  spacings = samples.spacings_up_to(each(12, 30), edit rng)
+  placed = plan(crowd, spacings).duties.map(duty => duty.placement)
+  for id, placement in placed {
+    var without = copy crowd
+    without[id].leader = none
+    has_joined = placement is :gathered(slot) and slot.leader is not none
+    kept = if has_joined { id } else { crowd.size }
+    expect plan(without, spacings).duties[..kept].map(duty => duty.placement) == placed[..kept]
+  }
 }
