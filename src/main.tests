@@ -57,6 +57,38 @@ test "slots at two spacings overlap, and each misfit has the smaller one's reaso
   with_tool(() => expect_report("misfits.txt", "--spacing 9+20 --chain --nodes", "misfits.out"))
 }
 
+test "a chore joins a leader on other nodes" with scenarios {
+  with_tool(() => expect_report("racks.txt", "--spacing 10 --chain --nodes", "racks.out"))
+}
+
+test "a chore joins its leader under each plan that the search tries" with scenarios {
+  with_tool(() => expect_report("racks-search.txt", "", "racks-search.out"))
+}
+
+test "a leader may have a leader" with scenarios {
+  with_tool(() => expect_report("leaders.txt", "--spacing 40+10 --chain", "leaders.out"))
+}
+
+test "a chore that can't join isn't shown with its leader, but may lead another" with scenarios {
+  with_tool(() => expect_report("unjoined.txt", "--spacing 10+30", "unjoined.out"))
+}
+
+test "a chore doesn't join windows that are too far apart for it" with scenarios {
+  leader = """
+    nodes 2
+    steps 30
+    work 10 wait all
+    chore flush period 60 length 4 allowance 60 on 0
+    """
+  limits = each("period 60 length 4 allowance 58", "period 59 length 4 allowance 60")
+  input = "{leader}\nchore scrub {limits} on 1"
+  with_tool(() => {
+    result = run_command("- --spacing 10", input: "{input} with flush")
+    expect result.stdout.contains("slot at +0, every 50\n")
+    expect result == run_command("- --spacing 10", input: input)
+  })
+}
+
 test "a bad list of spacings is a bad option" with scenarios {
   not_a_spacing = "a spacing has to be a whole number from 1 to 1,000,000,000,000,000,000, but is"
   (spacings, message) = each(
@@ -215,7 +247,13 @@ fn model_schedule_rows(job: Scenario, spacings: [Int]) -> List<Text> {
     counts = "{tally.longest_postponement} {tally.started} {tally.pending}"
     schedule = if slots[id] is some(slot) {
       named = if has_several { " (spacing {slot.spacing})" } else { "" }
-      "slot at +{slot.offset} every {slot.stride}{named}"
+      ending = if slot.has_joined and chore.leader is some(leader) {
+        " with {job.chores[leader].name}"
+      } else {
+        ""
+      }
+
+      "slot at +{slot.offset} every {slot.stride}{named}{ending}"
     } else {
       "its own"
     }

@@ -104,18 +104,19 @@ fn Report.schedule(self) -> Text {
       tally.longest_postponement.with_commas(),
       tally.started.with_commas(),
       tally.pending.with_commas(),
-      describe(duty.placement, names_spacing: openings.size > 1),
+      @describe(duty.placement, names_spacing: openings.size > 1),
     ])
   }
 
   "{heading}\n{format_table(rows, [:left, :right, :right, :right, :right])}"
 }
 
-fn describe(placement: Placement, names_spacing: Bool) -> Text {
+fn Report.describe(self, placement: Placement, names_spacing: Bool) -> Text {
   match placement {
     :gathered(slot) => {
       suffix = if names_spacing { " (spacing {slot.spacing.with_commas()})" } else { "" }
-      "slot at +{slot.offset.with_commas()}, every {slot.stride.with_commas()}{suffix}"
+      ending = if slot.leader is some(id) { ", with {@job.chores[id].name}" } else { "" }
+      "slot at +{slot.offset.with_commas()}, every {slot.stride.with_commas()}{suffix}{ending}"
     }
     :own(misfit) => "its own: {misfit.reason}"
   }
