@@ -62,10 +62,22 @@ pub fn plan(chores: [Chore], spacings: Spacings) -> Plan {
     result.duties[earlier].is_clear_of(result.duties[later])
   }
 
-  // A chore that could have a slot anywhere in a window is gathered: there, earlier in that window
-  // or at a larger spacing.
+  // A chore that has joined a leader is in exactly the windows of the one that it names.
   claim every id, duty in result.duties {
-    duty.placement.passes_up_nothing(duty.chore, spacings, result.duties[..id])
+    duty.placement.is_where_its_leader_is(duty.chore, result.duties[..id])
+  }
+
+  // A chore that could have a slot anywhere in its leader's windows joins: there, or earlier.
+  claim every id, duty in result.duties {
+    duty.placement.joins_if_it_can(duty.chore, result.duties[..id])
+  }
+
+  // Any other chore that could have a slot anywhere in a window is gathered: there, earlier in that
+  // window or at a larger spacing. It uses as few windows as it can.
+  claim every id, duty in result.duties {
+    duty.placement.has_joined()
+      or (duty.placement.passes_up_nothing(duty.chore, spacings, result.duties[..id])
+        and duty.placement.skips_all_it_can(duty.chore))
   }
 
   // The reason that's given for leaving a chore out is true of the smallest spacing.
@@ -89,6 +101,23 @@ pub fn plan(chores: [Chore], spacings: Spacings) -> Plan {
 
 // Gives a chore a slot in the very windows that its leader uses, if it can use them.
 fn join_leader(chore: Chore, bookings: [Booking], duties: [Frozen<Duty>]) -> Placement? {
+  proved require are_bookings_of(duties, bookings)
+  proved require every duty in duties {
+    if duty.placement is :gathered(slot) { slot.spacing <= slot.stride }
+  }
+
+  claim if result is some(placement) {
+    placement.has_joined()
+      and placement.is_where_its_leader_is(chore, duties)
+      and placement.joins_if_it_can(chore, duties)
+      and placement is :gathered(slot)
+      and can_use(chore, slot, slot.offset, duties)
+  }
+
+  claim if result is none and leaders_slot(chore, duties) is some(theirs) {
+    every offset: Ticks { not can_use(chore, theirs, offset, duties) }
+  }
+
   leader = try chore.leader
   :gathered(theirs) = duties[leader].placement else return none
 
@@ -115,6 +144,7 @@ fn place_at_largest(
       and fits_at(chore, slot.spacing, slot.offset, duties)
   }
 
+  claim not result.has_joined() and result.skips_all_it_can(chore)
   claim result.passes_up_nothing(chore, spacings, duties)
   claim if result is :own(misfit) { misfit.is_true_of(chore, spacings.first(), duties) }
 
@@ -169,6 +199,45 @@ spec fn Duty.is_clear_of(self, other: Duty) -> Bool {
     or not other.chore.shares_a_node_with(@chore)
     or ours.offset + @chore.length <= theirs.offset
     or theirs.offset + other.chore.length <= ours.offset
+}
+
+spec fn Placement.has_joined(self) -> Bool { self is :gathered(slot) and slot.leader is not none }
+
+// This is none unless the chore's leader is among the earlier ones, and is gathered.
+spec fn leaders_slot(chore: Chore, earlier: [Frozen<Duty>]) -> Slot? {
+  leader = try chore.leader
+  if leader < earlier.size and earlier[leader].placement is :gathered(slot) { slot } else { none }
+}
+
+spec fn Placement.is_where_its_leader_is(self, chore: Chore, earlier: [Frozen<Duty>]) -> Bool {
+  if self is :gathered(ours) and ours.leader is not none {
+    ours.leader == chore.leader
+      and leaders_slot(chore, earlier) is some(theirs)
+      and ours.spacing == theirs.spacing
+      and ours.stride == theirs.stride
+  }
+}
+
+spec fn Placement.joins_if_it_can(self, chore: Chore, earlier: [Frozen<Duty>]) -> Bool {
+  theirs = leaders_slot(chore, earlier) else return true
+  every offset: Ticks {
+    if can_use(chore, theirs, offset, earlier) {
+      self is :gathered(ours) and ours.leader is not none and ours.offset <= offset
+    }
+  }
+}
+
+// The chore fits at this offset, even if it has only the windows that this slot is in.
+spec fn can_use(chore: Chore, slot: Slot, offset: Int, others: [Frozen<Duty>]) -> Bool {
+  slot.stride - 1 <= chore.allowance
+    and slot.stride <= chore.period
+    and fits_at(chore, slot.spacing, offset, others)
+}
+
+// Skipping one more window would be too long for its allowance or its period.
+spec fn Placement.skips_all_it_can(self, chore: Chore) -> Bool {
+  :gathered(slot) = self else return true
+  slot.stride + slot.spacing > min(chore.allowance + 1, chore.period)
 }
 
 // Wherever the chore fits, it has that slot, an earlier one or one at a larger spacing.
@@ -281,6 +350,7 @@ fn place(chore: Chore, spacing: Length, offset: Ticks) -> Placement {
   claim if result is :gathered(slot) {
     slot.spacing == spacing
       and slot.offset == offset
+      and slot.leader is none
       and slot.stride - 1 <= chore.allowance
       and slot.stride <= chore.period
   }
