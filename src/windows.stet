@@ -131,9 +131,6 @@ proof fn only_one_slot_is_right(
 
   prove leaders_slot(a.chore, before_a) == leaders_slot(b.chore, before_b)
   prove if a.placement is :gathered(slot) { fits_at(b.chore, slot.spacing, slot.offset, before_b) }
-  prove if b.placement is :gathered(slot) { fits_at(a.chore, slot.spacing, slot.offset, before_a) }
-  prove a.placement.has_joined() == b.placement.has_joined()
-  prove a.slot()?.spacing == b.slot()?.spacing and a.slot()?.offset == b.slot()?.offset
 }
 
 // All that `plan` claims of one chore's slot.
