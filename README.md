@@ -25,14 +25,25 @@ Times are whole ticks, in any unit that you like. Nodes are numbered from 0. `no
 | Line | Meaning |
 |-|-|
 | `work T wait PATTERN` | Each node works for T ticks, and then waits. |
-| `chore NAME period T length T allowance T [phase T] [on A-B]` | A chore, which may start up to its allowance after it's due. It's due when the node's clock shows its phase plus a multiple of its period. With no `phase`, each node draws its own. |
+| `chore NAME period T length T allowance T [phase T] [on A-B] [with NAME]` | A chore, which may start up to its allowance after it's due. It's due when the node's clock shows its phase plus a multiple of its period. With no `phase`, each node draws its own. `with` names its *leader*, a chore on an earlier line. |
 | `clock ahead T [on A-B]`, or `behind T` | These nodes' clocks are wrong by T. A later line replaces an earlier one. |
 | `clock within T [on A-B]` | Each of these nodes draws an error from -T to T. |
 | `seed N` | Changes what's drawn. It's 0 unless you give it. |
 
 `on` takes a range or one node, and without it a line covers all nodes.
 
-In the file's order, each chore goes to the largest spacing at which it fits, or else keeps its own schedule. A chore that's listed earlier has first claim on a full window, so **list the costliest chores first.**
+In the file's order, each chore that doesn't join a leader goes to the largest spacing at which it fits, or else keeps its own schedule. A chore that's listed earlier has first claim on a full window, so **list the costliest chores first.**
+
+Chores on different nodes cost the job least when they interrupt it together, but each skips as many windows as it can. Use `with` to have one *join* another:
+
+    chore flush period 1_000_000 length 400 allowance 300_000 on 0-2047
+    chore scrub period 1_000_000 length 400 allowance 500_000 on 2048-4095 with flush
+
+Under each plan, scrub then takes flush's spacing and uses the very windows that flush uses, at the earliest ticks that are free on its own nodes. The two needn't share a node, and a leader may have a leader itself. `with` never moves the leader, or any other earlier chore. The schedule of a chore that joined ends with its leader's name:
+
+    slot at +0, every 300,000, with flush
+
+A chore can't join if its leader isn't gathered, if the window has no room for it, or if the leader's "every" is more than its period or more than its allowance plus one tick. It's then placed as if it had no `with`, and its schedule has no such ending. So **let the chore that needs windows most often lead.**
 
 | Pattern | A node waits for |
 |-|-|
@@ -104,18 +115,20 @@ That example takes 6 seconds and 110 MB on four cores. With 64,000 nodes it take
 src/timeline.stet says what each node does with each tick, one tick at a time. The simulator, which jumps between events, is proved to give the same job time and the same ticks for each node, on a cluster and a job of any size and under any plan. The rules below are numbered as in NOTES.md.
 
 1. Each node gets one timer for each of its chores. No run starts before it's due or beyond its allowance, and none is skipped: a node does no work until every run that should have started has had its whole length. An allowance limits the start alone: chores that overlap share the processor, and so end later.
-2. A chore is gathered if and only if it fits one of the plan's spacings, as NOTES.md defines that, and gets the earliest free slot at the largest spacing that it fits. One that isn't gathered starts exactly when it's due, and the reason given for it is true of the smallest spacing. By a node's own clock, every use of a slot lies inside one of its spacing's windows, of the width that's reported, and no two of that spacing's slots on that node overlap.
+2. A chore is gathered if and only if it fits one of the plan's spacings, as NOTES.md defines that, and unless it joins a leader, gets the earliest free slot at the largest spacing that it fits. One that isn't gathered starts exactly when it's due, and the reason given for it is true of the smallest spacing. By a node's own clock, every use of a slot lies inside one of its spacing's windows, of the width that's reported, and no two of that spacing's slots on that node overlap.
 3. Each node's work is exactly the job's, its chores are exactly the ticks that they took, and the rest of the job's time is waiting.
 4. A node passes a wait on the very tick that the last of its required neighbors arrives, and from then on only chores keep it from its work.
 5. The delays on the chain add up to exactly the job's delay. The chain ends on a node that's last to finish, and at each wait it comes from a required neighbor whose arrival ended that wait, or stays on its node.
 6. The time reported for each plan is the job's time under that plan, and no plan is listed twice. When the command chooses, the aligned job is no slower than the scattered one, or than any plan that it lists.
 7. Given the chosen plan's spacings, the command finds the same slots and the same results, with no trials. Reading them in any order, and printing the same text, are only tested.
+8. A chore joins its leader if and only if it can, as NOTES.md defines that. It then has the leader's spacing and "every", and the earliest free slot there. Any other chore gets the slot that it would with no `with`. Finding the leader by its name, and printing that name, are only tested.
+9. Under a given plan, a chore's slot, or its lack of one, depends only on its own line and earlier ones.
 
 The proofs begin with a scenario and spacings that have been read, and end with the numbers that are handed to the report. They cover runs that finish, and not one that's refused, panics or runs out of memory. They take `Chore.runs_on` as the meaning of `on`, and a wait's bands as the meaning of a grid.
 
 ## What's only tested
 
-A second simulator, src/model.tests, is written from NOTES.md and shares no code with the first. It lays out its own slots, goes tick by tick, traces its own chain and does its own search. They're compared on generated scenarios with drawn phases, clocks and plans, of up to 90 nodes for 6 steps, or 6 nodes for 120. That checks the timeline itself, and also:
+A second simulator, src/model.tests, is written from NOTES.md and shares no code with the first. It lays out its own slots, goes tick by tick, traces its own chain and does its own search. They're compared on generated scenarios with drawn phases, clocks, leaders and plans, of up to 90 nodes for 6 steps, or 6 nodes for 120. That checks the timeline itself, and also:
 
 - which chore and step each delay is blamed on, and which node the chain takes at a tie
 - the counts of runs and of pending runs, and the longest postponement
@@ -128,6 +141,8 @@ Other tests cover:
 - that drawn phases and clock errors are well spread, and the same under every plan
 - reading `--spacing`, and refusing a bad one
 - reading the scenario, refusing one that's overloaded or too long, and the rest of the report
+- whole reports on scenarios with no `with`, which are as they were before it was added (rule 10)
+- the delay that `with` saves in the built program on 4,096 nodes
 - the sums in the built program's report on 8,000 nodes, and that giving its chosen spacings prints it again
 
 It's checked at run time that no number overflows, and that no index is out of range.
