@@ -43,7 +43,7 @@ Under each plan, scrub then takes flush's spacing and uses the very windows that
 
     slot at +0, every 300,000, with flush
 
-A chore can't join if its leader isn't gathered, if the window has no room for it, or if the leader's "every" is more than its period or more than its allowance plus one tick. It's then placed as if it had no `with`, and its schedule has no such ending. So **let the chore that needs windows most often lead.**
+A chore can't join if its leader isn't gathered, if the window has no room for it, or if the leader's "every" is more than its period or more than its allowance plus one tick. It's then placed as if it had no `with`, and its schedule has no such ending. So **make the chore with the shorter "every" the leader.**
 
 | Pattern | A node waits for |
 |-|-|
