@@ -39,7 +39,7 @@ Chores on different nodes cost the job least when they interrupt it together, bu
     chore flush period 1_000_000 length 400 allowance 300_000 on 0-2047
     chore scrub period 1_000_000 length 400 allowance 500_000 on 2048-4095 with flush
 
-Under each plan, scrub then takes flush's spacing and uses the very windows that flush uses, at the earliest ticks that are free on its own nodes. The two needn't share a node, and a leader may have a leader itself. `with` never moves the leader, or any other earlier chore. The schedule of a chore that joined ends with its leader's name:
+Under each plan, scrub then takes flush's spacing and uses the very windows that flush uses, at the earliest ticks that are free on its own nodes. The two needn't share a node, and a leader may have a leader itself. Under a given plan, `with` never moves the leader or any other earlier chore, but it may change which plan the search chooses. The schedule of a chore that joined ends with its leader's name:
 
     slot at +0, every 300,000, with flush
 
@@ -112,19 +112,19 @@ That example takes 6 seconds and 110 MB on four cores. With 64,000 nodes it take
 
 ## What's proved
 
-src/timeline.stet says what each node does with each tick, one tick at a time. The simulator, which jumps between events, is proved to give the same job time and the same ticks for each node, on a cluster and a job of any size and under any plan. The rules below are numbered as in NOTES.md.
+The simulator jumps between events. It's proved to give the same job time, and the same ticks for each node, as going one tick at a time (src/timeline.stet), on a cluster and a job of any size and under any plan. The rules below are numbered as in NOTES.md, which also says when a chore *fits* a spacing and when it *can join*.
 
-1. Each node gets one timer for each of its chores. No run starts before it's due or beyond its allowance, and none is skipped: a node does no work until every run that should have started has had its whole length. An allowance limits the start alone: chores that overlap share the processor, and so end later.
-2. A chore is gathered if and only if it fits one of the plan's spacings, as NOTES.md defines that, and unless it joins a leader, gets the earliest free slot at the largest spacing that it fits. One that isn't gathered starts exactly when it's due, and the reason given for it is true of the smallest spacing. By a node's own clock, every use of a slot lies inside one of its spacing's windows, of the width that's reported, and no two of that spacing's slots on that node overlap.
+1. No run of a chore starts before it's due or beyond its allowance. None is skipped: a node does no work until every run that should have started has had its whole length. An allowance limits only the start, so a run may end late if it overlaps another, or still be pending when the job ends.
+2. A chore is gathered if and only if it fits one of the plan's spacings. Unless it joins a leader, it gets the earliest free slot at the largest spacing that it fits. By a node's own clock, each slot lies inside a window of the reported width, and overlaps no other slot of that spacing on that node. A chore that isn't gathered starts exactly when it's due, and the reason given is true of the smallest spacing.
 3. Each node's work is exactly the job's, its chores are exactly the ticks that they took, and the rest of the job's time is waiting.
 4. A node passes a wait on the very tick that the last of its required neighbors arrives, and from then on only chores keep it from its work.
-5. The delays on the chain add up to exactly the job's delay. The chain ends on a node that's last to finish, and at each wait it comes from a required neighbor whose arrival ended that wait, or stays on its node.
-6. The time reported for each plan is the job's time under that plan, and no plan is listed twice. When the command chooses, the aligned job is no slower than the scattered one, or than any plan that it lists.
-7. Given the chosen plan's spacings, the command finds the same slots and the same results, with no trials. Reading them in any order, and printing the same text, are only tested.
-8. A chore joins its leader if and only if it can, as NOTES.md defines that. It then has the leader's spacing and "every", and the earliest free slot there. Any other chore gets the slot that it would with no `with`. Finding the leader by its name, and printing that name, are only tested.
-9. Under a given plan, a chore's slot, or its lack of one, depends only on its own line and earlier ones.
+5. The delays on the chain add up to exactly the job's delay. The chain ends on a node that's last to finish, and at each wait it stays on its node or comes from a required neighbor whose arrival ended that wait. Which chore is blamed for each delay is only tested.
+6. The time reported for each plan is the job's time under that plan, and no plan is listed twice. When the command chooses, the aligned job is no slower than the scattered one, or than any plan that it lists. A plan that it didn't try may be faster.
+7. Giving the chosen plan's spacings to `--spacing` finds the same slots and the same results as the search did.
+8. A chore joins its leader if and only if it can. It then has the leader's spacing and "every", and the earliest free slot there. A chore that doesn't join is placed by rule 2, in the room that earlier chores have left.
+9. Under a given plan, a chore's slot, or its lack of one, depends only on its own line and earlier ones. So `with` can't move an earlier chore there. It can move or crowd out a later one, and if the command chooses the plan, `with` may change that choice and so move any chore.
 
-The proofs begin with a scenario and spacings that have been read, and end with the numbers that are handed to the report. They cover runs that finish, and not one that's refused, panics or runs out of memory. They take `Chore.runs_on` as the meaning of `on`, and a wait's bands as the meaning of a grid.
+The proofs cover a simulation that finishes, and not one that's refused, panics or runs out of memory. They don't cover reading the input or printing the report. So it's only tested that `on` picks the right nodes, that `with` finds the right chore, that a grid, torus or ring gives the right neighbors, and that the report shows and totals the right numbers.
 
 ## What's only tested
 
