@@ -185,6 +185,34 @@ test "a leader has to be a chore on an earlier line" with scenarios {
   })
 }
 
+test "a clock line can't replace all of an earlier one" with scenarios {
+  flush = "chore flush period 40 length 3 allowance 20"
+  several = """
+    clock within 2
+    clock ahead 5 on 0-2
+
+    # the second rack
+    clock ahead 4 on 2-5
+    clock behind 1 on 3
+    {flush}
+    clock ahead 4 on 2-5
+    clock within 9
+    work 0 wait all
+    """
+  (lines, message) = each(
+    ("{flush}\nclock behind 30 on 0-3\nclock within 2", "line 6: this replaces line 5"),
+    (several, "line 11: this replaces line 8"),
+  )
+  with_tool(() => {
+    expect run_command("-", input: "nodes 8\nsteps 6\nwork 10 wait all\n{lines}\n")
+      == failure(1, "{message} on all of its nodes")
+  })
+}
+
+test "several clock lines may replace all of a default between them" with scenarios {
+  with_tool(() => expect_report("clocks.txt", "--chain --nodes --chain", "clocks.out"))
+}
+
 // The words of each row of the table that follows a line, or nothing if there's no such line.
 fn rows_after(heading: Str, output: Str) -> List<Text> {
   lines = output.lines()
