@@ -8,6 +8,9 @@ import ./windows { Spacings, max_spacings }
 pub data Invalid { message: Text }
 
 pub fn parse(text: Str) -> Scenario {
+  // No clock line is thrown away by a later one.
+  claim if succeeds { scenario.has_no_replaced_line(result.clocks) }
+
   var draft = Draft {}
   for index, line in text.lines() {
     var words = Words { all: line.cut('#').0.words().list() }

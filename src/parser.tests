@@ -1,3 +1,5 @@
+import random
+
 test "every part of the format" {
   job = parse("""
     # A comment
@@ -95,6 +97,31 @@ test "lines that are valid alone may not be together" {
   expect line_refusal("work {max_ticks / 2 - 1} wait all") == "accepted"
   expect line_refusal("work {max_ticks / 2} wait all")
     == "the job has more than 1,000,000,000,000,000,000 ticks of work"
+}
+
+// A drawn line that's refused is made a comment, so that the file goes on to collect many ranges.
+test "a clock line is refused just if it has every node of an earlier one" (seed: Int) {
+  var rng = random.new(seed)
+  nodes = each(1, 5, 40)
+  var text = "nodes {nodes}\nsteps 1\nwork 1 wait all\n", earlier = List<(Int, Set<Int>)>()
+  for number in 4..50 {
+    // Ranges tend to narrow down the file, since a narrow one rules out most wider ones.
+    size = (rng.between(1, nodes) * (50 - number)).ceil_div(46)
+    first = rng.between(0, nodes - size)
+    hosts = Set.of(List.filled_by(size, i => first + i))
+    ending = if size == nodes and rng.chance(0.5) { "" } else { " on {first}-{first + size - 1}" }
+    kind = ["within", "ahead", "behind"][rng.below(3)]
+    line = "clock {kind} {rng.below(3)}{ending}\n"
+    if earlier.first_where(other => hosts.has_all(other.1)) is some((replaced, _)) {
+      expect refusal("{text}{line}clock within 1\nsteps 2")
+        == "line {number}: this replaces line {replaced} on all of its nodes"
+      text.add("# {line}")
+    } else {
+      text.add(line)
+      earlier.push((number, hosts))
+      expect parse(text).clocks.size == earlier.size
+    }
+  }
 }
 
 const light = "period 100 length 1 allowance 0"

@@ -9,6 +9,13 @@ pub data Stage { work: Length, wait: Wait }
 // Each of these nodes has a clock error that's drawn from `least` to `most`.
 pub data Clocks { nodes: NodeRange, least: ClockError, most: ClockError } where least <= most
 
+// No line covers every node of an earlier one.
+pub spec fn has_no_replaced_line(lines: [Clocks]) -> Bool {
+  every later in 0..lines.size, earlier in 0..later {
+    not lines[later].nodes.covers(lines[earlier].nodes)
+  }
+}
+
 pub type StepCount = Int where it >= 1
 
 pub data Scenario {

@@ -19,3 +19,9 @@ pub data NodeRange { first: u32, last: u32 } where first <= last
 pub fn NodeRange.all(nodes: NodeCount) -> NodeRange { NodeRange { first: 0, last: u32(nodes - 1) } }
 
 pub fn NodeRange.has(self, node: Int) -> Bool { @first <= node <= @last }
+
+pub fn NodeRange.covers(self, other: NodeRange) -> Bool {
+  claim result == every node in Int(other.first)..=Int(other.last) { @has(node) }
+
+  @has(other.first) and @has(other.last)
+}
