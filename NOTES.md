@@ -14,6 +14,7 @@
 8. A chore that's shown with its leader has its slot in exactly the windows that the leader's slot is in.
 9. Under a given plan, `with` never moves the leader, or any chore on an earlier line.
 10. A scenario with no `with` is placed and reported just as if `with` didn't exist.
+11. In a scenario that's accepted, no `clock` line covers every node of an earlier one, and a scenario with no such pair is never refused for that.
 
 ## Other rules
 - A plan has up to four spacings, which needn't divide each other. Each has its own windows, which open when a node's clock shows a multiple of it.
@@ -27,6 +28,7 @@
 - A gathered chore that hasn't joined a leader uses every nth window of its spacing, for the largest n that its allowance and its period permit. Postponing a run doesn't move the next one's due time.
 - Chores that overlap on a node each start on their own tick and share the processor, which holds up the node for the sum of their lengths. An allowance limits when a chore starts, and not when it ends.
 - A clock error is a fixed offset, and not a drift. A kernel doesn't know its error, so it opens its windows early or late by that much.
+- A `clock` line that has a mistake of its own, such as a leftover word, is refused for that, and not for replacing an earlier line.
 - The spacing that a chore suggests is the smaller of its allowance and its period, or its period if the allowance is one tick short of that. That's so even if it has a leader. Other spacings aren't tried, and may be better.
 - The search begins with no windows and each suggested spacing alone. A tie goes to no windows, and then to the closer spacing. If no windows wins, it stops.
 - Each later round tries the best plan with one more suggested spacing, in rising order. The round's fastest becomes the best only if it's strictly faster, and a tie within the round goes to the smaller added spacing. The search stops when a round gains nothing, nothing is left to add, or the best plan has four spacings.

@@ -26,11 +26,18 @@ Times are whole ticks, in any unit that you like. Nodes are numbered from 0. `no
 |-|-|
 | `work T wait PATTERN` | Each node works for T ticks, and then waits. |
 | `chore NAME period T length T allowance T [phase T] [on A-B] [with NAME]` | A chore, which may start up to its allowance after it's due. It's due when the node's clock shows its phase plus a multiple of its period. With no `phase`, each node draws its own. `with` names its *leader*, a chore on an earlier line. |
-| `clock ahead T [on A-B]`, or `behind T` | These nodes' clocks are wrong by T. A later line replaces an earlier one. |
+| `clock ahead T [on A-B]`, or `behind T` | These nodes' clocks are wrong by T. |
 | `clock within T [on A-B]` | Each of these nodes draws an error from -T to T. |
 | `seed N` | Changes what's drawn. It's 0 unless you give it. |
 
 `on` takes a range or one node, and without it a line covers all nodes.
+
+Clock errors don't add up. A node takes its error from the last `clock` line that covers it, so **put the widest line first:**
+
+    clock within 10
+    clock behind 3_000 on 0-2047  # these are exactly 3,000 behind, with no jitter
+
+A `clock` line that covers every node of an earlier one is refused, whatever their errors, and the message names the earliest such line. A line may replace part of an earlier one, since that may be a default. So there's no warning if several do so until nothing is left of it.
 
 In the file's order, each chore that doesn't join a leader goes to the largest spacing at which it fits, or else keeps its own schedule. A chore that's listed earlier has first claim on a full window, so **list the costliest chores first.**
 
@@ -124,7 +131,9 @@ The simulator jumps between events. It's proved to give the same job time, and t
 8. A chore joins its leader if and only if it can. It then has the leader's spacing and "every", and the earliest free slot there. A chore that doesn't join is placed by rule 2, in the room that earlier chores have left.
 9. Under a given plan, a chore's slot, or its lack of one, depends only on its own line and earlier ones. So `with` can't move an earlier chore there. It can move or crowd out a later one, and if the command chooses the plan, `with` may change that choice and so move any chore.
 
-The proofs cover a simulation that finishes, and not one that's refused, panics or runs out of memory. They don't cover reading the input or printing the report. So it's only tested that `on` picks the right nodes, that `with` finds the right chore, that a grid, torus or ring gives the right neighbors, and that the report shows and totals the right numbers.
+It's also proved that in a scenario that's accepted, no `clock` line covers every node of an earlier one, and that the check for this refuses no other line (rule 11). Reading a line's nodes, and the line numbers in the message, are only tested.
+
+The proofs cover a simulation that finishes, and not one that's refused, panics or runs out of memory. Apart from that check, they don't cover reading the input or printing the report. So it's only tested that `on` picks the right nodes, that `with` finds the right chore, that a grid, torus or ring gives the right neighbors, and that the report shows and totals the right numbers.
 
 ## What's only tested
 

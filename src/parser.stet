@@ -1,5 +1,6 @@
 // Reads a scenario, or the spacings of a plan, from text. README.md describes the formats.
 import ./chores { Chore }
+import ./clock_lines { ClockLines }
 import ./scenario { Clocks, Scenario, Stage, StepCount }
 import ./units { Length, NodeCount, NodeRange, max_nodes, max_ticks }
 import ./waits { Band, Wait }
@@ -15,7 +16,10 @@ pub fn parse(text: Str) -> Scenario {
   for index, line in text.lines() {
     var words = Words { all: line.cut('#').0.words().list() }
     if words.is_done() { continue }
-    draft.add_line(edit words) catch e { fail Invalid { message: "line {index + 1}: {e.message}" } }
+    number = index + 1
+    draft.add_line(number, edit words) catch e {
+      fail Invalid { message: "line {number}: {e.message}" }
+    }
   }
 
   draft.finish()
@@ -47,21 +51,22 @@ type Draft {
   seed: Int? = none,
   stages: List<Stage> = [],
   chores: List<Chore> = [],
-  clocks: List<Clocks> = [],
+  clocks: ClockLines = ClockLines(),
+  clock_line_numbers: List<Int> = [],
 }
 
-fn Draft.add_line(edit self, edit words: Words) {
+fn Draft.add_line(edit self, line_number: Int, edit words: Words) {
   if @nodes is some(nodes) {
-    @add_setting(nodes, edit words)
+    @add_setting(nodes, line_number, edit words)
   } else {
     words.keyword("nodes")
     @nodes = words.number("the number of nodes", 1, max_nodes)
   }
 
-  if not words.is_done() { fail words.expected("the end of the line") }
+  words.end()
 }
 
-fn Draft.add_setting(edit self, nodes: NodeCount, edit words: Words) {
+fn Draft.add_setting(edit self, nodes: NodeCount, line_number: Int, edit words: Words) {
   if words.accept("steps") {
     if @steps is not none { fail Invalid { message: "steps is given twice" } }
     @steps = words.number("the number of steps", 1, max_ticks)
@@ -80,7 +85,14 @@ fn Draft.add_setting(edit self, nodes: NodeCount, edit words: Words) {
 
     @chores.push(chore)
   } else if words.accept("clock") {
-    @clocks.push(read_clocks(nodes, edit words))
+    clocks = read_clocks(nodes, edit words)
+    words.end()  // A mistyped `on` would make the line seem to cover all nodes.
+    @clocks.add(clocks) catch e {
+      replaced = @clock_line_numbers[e.earlier]
+      fail Invalid { message: "this replaces line {replaced} on all of its nodes" }
+    }
+
+    @clock_line_numbers.push(line_number)
   } else {
     fail words.expected("steps, work, chore, clock or seed")
   }
@@ -103,7 +115,14 @@ fn Draft.finish(take self) -> Scenario {
     fail Invalid { message: "the chores on node {node} leave no time for work" }
   }
 
-  Scenario { nodes, steps, stages: @stages, chores: @chores, clocks: @clocks, seed: @seed else 0 }
+  Scenario {
+    nodes,
+    steps,
+    stages: @stages,
+    chores: @chores,
+    clocks: @clocks.lines,
+    seed: @seed else 0,
+  }
 }
 
 fn read_wait(nodes: NodeCount, edit words: Words) -> Wait {
@@ -232,6 +251,10 @@ fn Words.accept(edit self, word: Str) -> Bool {
 
 fn Words.keyword(edit self, word: Str) {
   if not @accept(word) { fail @expected(word) }
+}
+
+fn Words.end(self) {
+  if not @is_done() { fail @expected("the end of the line") }
 }
 
 fn Words.next(edit self, meaning: Str) -> Text {

@@ -99,6 +99,18 @@ test "lines that are valid alone may not be together" {
     == "the job has more than 1,000,000,000,000,000,000 ticks of work"
 }
 
+fn clock_refusal(ending: Str) -> Text {
+  line_refusal("clock ahead 1 on 1-2\nclock behind 1 on 1\nclock ahead 1 {ending}")
+}
+
+test clock_refusal {
+  ""       => "line 6: this replaces line 4 on all of its nodes"
+  "on 1-2" => "line 6: this replaces line 4 on all of its nodes"
+  "on 0-1" => "line 6: this replaces line 5 on all of its nodes"
+  "on 2-3" => "accepted"
+  "at 2-3" => `line 6: expected the end of the line, but found "at"`
+}
+
 // A drawn line that's refused is made a comment, so that the file goes on to collect many ranges.
 test "a clock line is refused just if it has every node of an earlier one" (seed: Int) {
   var rng = random.new(seed)
