@@ -103,6 +103,26 @@ test "a bad list of spacings is a bad option" with scenarios {
   })
 }
 
+test "a second --spacing is a bad option" with scenarios {
+  arguments = each(
+    "- --spacing 10 --spacing 20",
+    "--spacing=20 - --spacing 20",
+    "- --spacing bad --spacing 40",
+    "- --spacing 40 --chain --spacing=bad",
+    "- --spacing= --spacing=40",
+  )
+  input = "nodes 8\nsteps 6\nwork 10 wait all\nchore flush period 40 length 3 allowance 20\n"
+  with_tool(() => {
+    expect run_command(arguments, input: input)
+      == failure(2, "--spacing was given twice (see --help)")
+  })
+}
+
+test "repeating --chain or --nodes changes nothing" with scenarios {
+  options = "--nodes --chain --spacing 10 --chain --nodes"
+  with_tool(() => expect_report("racks.txt", options, "racks.out"))
+}
+
 test "a spacing that the user chose may lose time, or gather nothing" with scenarios {
   // On their own schedules, these chores already run at the same time.
   input = """
