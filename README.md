@@ -7,7 +7,7 @@ A parallel job waits for its slowest node at every step, so brief kernel chores 
     tmp/lineup examples/line.txt --spacing 30 --chain --nodes
     tmp/lineup examples/plasma.txt --spacing 2_000+10_000
 
-A *plan* has up to four *spacings*, and each spacing has its own windows, which open that many ticks apart. Close windows suit a chore that must start soon, and distant ones have room for a long chore. `--spacing` gives one to four different spacings, joined by `+` in any order. A number may have underscores, but not commas. Without it, `lineup` simulates one spacing for each chore, and also no windows, and takes the fastest. If that has windows, it then adds whichever of the other chores' spacings gains most, until none gains anything or the plan has four.
+A *plan* has up to four *spacings*, and each spacing has its own windows, which open that many ticks apart. Close windows suit a chore that must start soon, and distant ones have room for a long chore. `--spacing` gives one to four different spacings, joined by `+` in any order. A number may have underscores, but not commas, and a second `--spacing` is a bad option. Without the option, `lineup` simulates one spacing for each chore, and also no windows, and takes the fastest. If that has windows, it then adds whichever of the other chores' spacings gains most, until none gains anything or the plan has four.
 
 `--chain` lists every delay in full, and `--nodes` lists each node's ticks. The file `-` is standard input. The exit code is 1 for an invalid scenario, 2 for a bad option or an unreadable file, 3 for lost output, and 102 if memory runs out. A closed pipe ends it quietly with 141.
 

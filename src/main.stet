@@ -64,7 +64,7 @@ fn report_error(exit_code: u8, message: Str) -> u8 {
 }
 
 fn main() -> u8 {
-  options = cli.read<Options>("lineup") catch e { return cli.report(e) }
+  options = cli.read<Options>("lineup", reject_repeats: true) catch e { return cli.report(e) }
   fixed_spacings = options.spacing.map(text => parser.parse_spacings(text)) catch e {
     return cli.report(cli.invalid("lineup", "--spacing: {system.unquoted_line(e.message)}"))
   }
