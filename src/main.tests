@@ -205,6 +205,18 @@ test "a leader has to be a chore on an earlier line" with scenarios {
   })
 }
 
+test "a chore's phase, on and with have to be in order" with scenarios {
+  flush = "chore flush period 40 length 3 allowance 20"
+  (lines, number) = each(
+    ("{flush} on 0-1 phase 3", 4),
+    ("{flush}\nchore scrub period 40 length 2 allowance 20 with flush with flush", 5),
+  )
+  with_tool(() => {
+    expect run_command("-", input: "nodes 8\nsteps 6\nwork 10 wait all\n{lines}\n")
+      == failure(1, "line {number}: phase, on and with have to come in that order, once each")
+  })
+}
+
 test "a clock line can't replace all of an earlier one" with scenarios {
   flush = "chore flush period 40 length 3 allowance 20"
   several = """

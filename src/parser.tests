@@ -162,8 +162,8 @@ test ending_refusal {
   "with First"            => "line 5: there's no chore named First on an earlier line"
   "with own"              => "line 5: there's no chore named own on an earlier line"
   "with later"            => "line 5: there's no chore named later on an earlier line"
-  "with first on 1"       => `line 5: expected the end of the line, but found "on"`
-  "with first with first" => `line 5: expected the end of the line, but found "with"`
+  "with first on 1"       => "line 5: phase, on and with have to come in that order, once each"
+  "with first with first" => "line 5: phase, on and with have to come in that order, once each"
 }
 
 test parse_spacings {
