@@ -166,6 +166,29 @@ test ending_refusal {
   "with first with first" => "line 5: phase, on and with have to come in that order, once each"
 }
 
+test "whatever parts a chore ends with, the message is about the first that's out of place" {
+  parts = ["phase 3", "on 0-1", "with first", "soon"]
+  chosen = List.filled_by(each(0..=4), _ => each(0..4))
+  misplaced = List
+    .filled_by(chosen.size, i => i)
+    .first_where(i => chosen[i] == 3 or chosen[..i].any(earlier => earlier >= chosen[i]))
+  expected = match misplaced.map(i => parts[chosen[i]]) {
+    none => "accepted"
+    some("soon") => `line 5: expected the end of the line, but found "soon"`
+    some(_) => "line 5: phase, on and with have to come in that order, once each"
+  }
+
+  expect ending_refusal(chosen.map(part => parts[part]).join(" ")) == expected
+}
+
+test "only a chore line is told about the order, and only if it has no earlier mistake" {
+  word = each("phase", "on", "with")
+  line = each("clock ahead 1 on 2", "work 1 wait all", "seed 1")
+  expect line_refusal("{line} {word} 1") == "expected the end of the line, but found \"{word}\""
+  expect line_refusal("chore a {light}\nchore a {light} with a {word} 1")
+    == "line 5: there's already a chore named a"
+}
+
 test parse_spacings {
   "30"                          => [30]
   "10_000+2_000"                => [2000, 10_000]
