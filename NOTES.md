@@ -20,7 +20,8 @@
 - A plan has up to four spacings, which needn't divide each other. Each has its own windows, which open when a node's clock shows a multiple of it.
 - A chore fits a spacing if its allowance is at least the spacing less one tick, its period is at least the spacing, and its nodes are all free of that spacing's other slots for its whole length, before the next window opens. So the whole chore is gathered or not, and never just some of its runs.
 - In the file's order, each chore joins its leader if it can, or else goes to the largest spacing that it fits. One that fits none is given the smallest spacing's reason, and the report doesn't say why it couldn't join.
-- `with NAME` comes last on a `chore` line, and names a chore on an earlier line, which may have a leader too. Any other name, or none, makes the scenario invalid.
+- On a `chore` line, `phase`, `on` and `with` come in that order, once each. The refusal says so if the first leftover word is one of them.
+- `with NAME` names a chore on an earlier line, which may have a leader too. Any other name, or none, makes the scenario invalid.
 - A chore can join if its leader is gathered, it fits the leader's spacing, its allowance is at least the leader's "every" less one tick, and its period is at least that "every". The two needn't share a node.
 - A chore that joins takes the spacing and the "every" that its leader was given, whether or not that leader joined its own. It does so even if it fits a larger spacing, or the job is slower for it. Its schedule then ends in `, with NAME`.
 - Each slot takes the earliest ticks that are free on all of its nodes, even between other slots, so chores with no node in common may use the same ticks. Slots at different spacings may overlap.

@@ -83,6 +83,10 @@ fn Draft.add_setting(edit self, nodes: NodeCount, line_number: Int, edit words: 
       fail Invalid { message: "there's already a chore named {chore.name}" }
     }
 
+    if words.accept("phase") or words.accept("on") or words.accept("with") {
+      fail Invalid { message: "phase, on and with have to come in that order, once each" }
+    }
+
     @chores.push(chore)
   } else if words.accept("clock") {
     clocks = read_clocks(nodes, edit words)
