@@ -4,6 +4,7 @@
 // multiple of it. Each gathered chore has a slot at one spacing, and skips as many of those windows
 // as it may, so that it disturbs the job seldom. One that joins a leader skips the same windows as
 // the leader, so that they disturb the job together.
+import cost
 import ./chores { Chore }
 import ./units { Length, NodeRange, Ticks }
 
@@ -350,6 +351,9 @@ fn first_opening(chore: Chore, spacing: Length, bookings: [Booking]) -> Ticks {
   claim every earlier in 0..result {
     any booking in bookings { booking.blocks(chore, spacing, earlier) }
   }
+
+  // However the slots lie, it looks at each just once, so placing all chores is only quadratic.
+  claim cost.steps() <= bookings.size + 1
 
   // The slots aren't in order, so moving past one may run into another that was clear before.
   var offset: Ticks = 0
