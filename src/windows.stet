@@ -93,7 +93,7 @@ pub fn plan(chores: [Chore], spacings: Spacings) -> Plan {
     placement = join_leader(chore, bookings, duties)
       else place_at_largest(chore, spacings, bookings, proof_only(duties))
     duty = Duty { id, chore, placement }
-    if duty.booking() is some(booking) { bookings.push(booking) }
+    if duty.booking() is some(booking) { book(edit bookings, booking) }
     duties.push(Frozen.of(duty))
   }
 
@@ -151,7 +151,7 @@ spec fn Duty.slot(self) -> Slot? {
 
 // Gives a chore a slot in the very windows that its leader uses, if it can use them.
 fn join_leader(chore: Chore, bookings: [Booking], duties: [Frozen<Duty>]) -> Placement? {
-  proved require are_bookings_of(duties, bookings)
+  proved require are_bookings_of(duties, bookings), are_in_order(bookings)
   proved require every duty in duties {
     if duty.placement is :gathered(slot) { slot.spacing <= slot.stride }
   }
@@ -186,7 +186,7 @@ fn place_at_largest(
   bookings: [Booking],
   duties: ProofOnly<List<Frozen<Duty>>>,
 ) -> Placement {
-  proved require are_bookings_of(duties, bookings)
+  proved require are_bookings_of(duties, bookings), are_in_order(bookings)
   claim if result is :gathered(slot) {
     spacings.has(slot.spacing)
       and slot.stride % slot.spacing == 0
@@ -211,6 +211,20 @@ fn Duty.booking(self) -> Booking? {
   :gathered(slot) = @placement else return none
   end = slot.offset + @chore.length
   Booking { spacing: slot.spacing, start: slot.offset, end, nodes: @chore.nodes }
+}
+
+// Bookings are kept in order of their start, for first_opening.
+fn book(edit bookings: List<Booking>, booking: Booking) {
+  proved require are_in_order(bookings)
+  claim are_in_order(bookings) and is_permutation(bookings, old bookings + [booking])
+
+  bookings.insert(bookings.partition_point(other => other.start <= booking.start), booking)
+}
+
+spec fn are_in_order(bookings: [Booking]) -> Bool {
+  every later in 0..bookings.size, earlier in 0..later {
+    bookings[earlier].start <= bookings[later].start
+  }
 }
 
 // Every slot is booked, and nothing else is.
@@ -347,6 +361,7 @@ fn Booking.blocks(self, chore: Chore, spacing: Length, offset: Ticks) -> Bool {
 
 // The earliest offset at which the chore would overlap none of this spacing's slots on its nodes.
 fn first_opening(chore: Chore, spacing: Length, bookings: [Booking]) -> Ticks {
+  proved require are_in_order(bookings)
   claim every booking in bookings { not booking.blocks(chore, spacing, result) }
   claim every earlier in 0..result {
     any booking in bookings { booking.blocks(chore, spacing, earlier) }
@@ -355,18 +370,13 @@ fn first_opening(chore: Chore, spacing: Length, bookings: [Booking]) -> Ticks {
   // However the slots lie, it looks at each just once, so placing all chores is only quadratic.
   claim cost.steps() <= bookings.size + 1
 
-  // The slots aren't in order, so moving past one may run into another that was clear before.
+  // The slots are in order of their start, so moving past one can't run into an earlier one.
   var offset: Ticks = 0
-  loop {
-    tried = offset
-    for booking in bookings {
-      invariant offset >= tried
-
-      if booking.blocks(chore, spacing, offset) { offset = booking.end }
-    }
-
-    if offset == tried { return offset }
+  for booking in bookings {
+    if booking.blocks(chore, spacing, offset) { offset = booking.end }
   }
+
+  offset
 }
 
 // How far into this spacing's windows its slots reach, or 0 if it holds none.
