@@ -7,7 +7,7 @@ A parallel job waits for its slowest node at every step, so brief kernel chores 
     tmp/lineup examples/line.txt --spacing 30 --chain --nodes
     tmp/lineup examples/plasma.txt --spacing 2_000+10_000
 
-A *plan* has up to four *spacings*, and each spacing has its own windows, which open that many ticks apart. Close windows suit a chore that must start soon, and distant ones have room for a long chore. `--spacing` gives one to four different spacings, joined by `+` in any order. A number may have underscores, but not commas, and a second `--spacing` is a bad option. Without the option, `lineup` simulates one spacing for each chore, and also no windows, and takes the fastest. If that has windows, it then adds whichever of the other chores' spacings gains most, until none gains anything or the plan has four.
+A *plan* has up to four *spacings*, and each spacing has its own windows, which open that many ticks apart. Close windows suit a chore that must start soon, and distant ones have room for a long chore. `--spacing` gives one to four different spacings, joined by `+` in any order. A number may have underscores, but not commas, and a second `--spacing` is a bad option. Without the option, `lineup` simulates each spacing that a chore suggests, and also no windows, and takes the fastest. If that has windows, it then adds whichever of the other suggested spacings gains most, until none gains anything or the plan has four. A chore suggests at most one spacing, from its allowance and its period, and none that's shorter than its own length.
 
 `--chain` lists every delay in full, and `--nodes` lists each node's ticks. The file `-` is standard input. The exit code is 1 for an invalid scenario, 2 for a bad option or an unreadable file, 3 for lost output, and 102 if memory runs out. A closed pipe ends it quietly with 141.
 
@@ -115,7 +115,11 @@ This is part of the report on examples/plasma.txt:
 
 The job's *delay* is its time beyond what it would take with no chores. Its *chain* leads back from the last node to finish, through the neighbor that ended each wait. Only chores on that chain are blamed, and their ticks add up to the delay. Removing one may gain less than its share, since another chain can take over. *Pending* counts runs that were postponed past the job's end, and *most used* is the longest postponement of any run, including those.
 
-That example takes 6 seconds and 110 MB on four cores. With 64,000 nodes it takes 200 seconds and 1.5 GB, or 70 seconds with one spacing given. The time grows with nodes times waits, the chores' runs and the plans tried, and not with the number of ticks. Setting up each plan also takes time for nodes times `chore` and `clock` lines, and for chores squared, so 64,000 `clock` lines add some 4 seconds. The chain takes memory for each wait and each delay: ten million of each need 800 MB.
+A report rests on one draw of the phases and clock errors. On few nodes that draw can decide the answer, however long the job, so **try other seeds.**
+
+That example takes 6 seconds and 110 MB on four cores. With 64,000 nodes it takes 200 seconds and 1.5 GB, or 70 seconds with one spacing given. The time grows with nodes times waits, the chores' runs and the plans tried, and not with the number of ticks. Each run of a chore costs more time on a node that has many chores. The chain takes memory for each wait and each delay: ten million of each need 800 MB.
+
+Setting up each plan also takes time for nodes times `chore` and `clock` lines, so 64,000 `clock` lines add some 4 seconds. It takes time for chores squared too, once for the plan and again on each node for that node's chores. On 256 nodes, 16,000 chores of up to 32 nodes each take some 2.5 seconds, and 4,000 that run everywhere take 7.
 
 ## What's proved
 
@@ -133,6 +137,8 @@ The simulator jumps between events. It's proved to give the same job time, and t
 
 It's also proved that in a scenario that's accepted, no `clock` line covers every node of an earlier one, and that the check for this refuses no other line (rule 11). Reading a line's nodes, and the line numbers in the message, are only tested.
 
+Finding a chore's slot at one spacing is proved to take about one step for each earlier slot. The time for the rest of the setup is only tested.
+
 The proofs cover a simulation that finishes, and not one that's refused, panics or runs out of memory. Apart from that check, they don't cover reading the input or printing the report. So it's only tested that `on` picks the right nodes, that `with` finds the right chore, that a grid, torus or ring gives the right neighbors, and that the report shows and totals the right numbers.
 
 ## What's only tested
@@ -148,9 +154,10 @@ Other tests cover:
 
 - working out a grid's neighbors from its shape, for up to 4x4x4
 - that drawn phases and clock errors are well spread, and the same under every plan
-- reading `--spacing`, and refusing a bad one
+- reading `--spacing`, and refusing a bad one or a second one
 - reading the scenario, refusing one that's overloaded or too long, and the rest of the report
 - whole reports on scenarios with no `with`, which are as they were before it was added (rule 10)
+- that the built program's time grows no faster than about chores squared, from 4,000 to 16,000 of them, and that it reads 64,000 `clock` lines
 - the delay that `with` saves in the built program on 4,096 nodes
 - the sums in the built program's report on 8,000 nodes, and that giving its chosen spacings prints it again
 

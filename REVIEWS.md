@@ -1,5 +1,7 @@
 # Reviews
 
+The owner has settled all eight questions below. Questions 5, 6 and 8 led to fixes, and the rest stay as the program behaved. README.md and NOTES.md have the rules.
+
 ## 2027-01-08, at 8dfe61e
 
 **No bug found.**

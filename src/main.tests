@@ -40,6 +40,10 @@ test "a tie goes to the smaller added spacing, and then to the plan so far" with
   with_tool(() => expect_report("ties.txt", "", "ties.out"))
 }
 
+test "a chore suggests a spacing as long as itself, but no shorter one" with scenarios {
+  with_tool(() => expect_report("suggested.txt", "", "suggested.out"))
+}
+
 test "the search stops at four spacings" with scenarios {
   with_tool(() => expect_report("four.txt", "", "four.out"))
 }
