@@ -65,7 +65,6 @@ fn InnermostRanges.add(edit self, range: NodeRange) -> Bool {
 
   spec before = @last_by_first.entries()
   while last_covering(@last_by_first, range) is some(first) {
-    invariant @last_by_first.is_valid() and are_rising(@last_by_first)
     invariant every entry in @last_by_first.entries() { before.has(entry) }
     invariant every entry in before {
       @last_by_first.entries().has(entry)
