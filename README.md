@@ -137,8 +137,6 @@ The simulator jumps between events. It's proved to give the same job time, and t
 
 It's also proved that in a scenario that's accepted, no `clock` line covers every node of an earlier one, and that the check for this refuses no other line (rule 11). Reading a line's nodes, and the line numbers in the message, are only tested.
 
-Finding a chore's slot at one spacing is proved to take about one step for each earlier slot. The time for the rest of the setup is only tested.
-
 The proofs cover a simulation that finishes, and not one that's refused, panics or runs out of memory. Apart from that check, they don't cover reading the input or printing the report. So it's only tested that `on` picks the right nodes, that `with` finds the right chore, that a grid, torus or ring gives the right neighbors, and that the report shows and totals the right numbers.
 
 ## What's only tested

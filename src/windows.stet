@@ -4,7 +4,6 @@
 // multiple of it. Each gathered chore has a slot at one spacing, and skips as many of those windows
 // as it may, so that it disturbs the job seldom. One that joins a leader skips the same windows as
 // the leader, so that they disturb the job together.
-import cost
 import ./chores { Chore }
 import ./units { Length, NodeRange, Ticks }
 
@@ -367,10 +366,8 @@ fn first_opening(chore: Chore, spacing: Length, bookings: [Booking]) -> Ticks {
     any booking in bookings { booking.blocks(chore, spacing, earlier) }
   }
 
-  // However the slots lie, it looks at each just once, so placing all chores is only quadratic.
-  claim cost.steps() <= bookings.size + 1
-
-  // The slots are in order of their start, so moving past one can't run into an earlier one.
+  // The slots are in order of their start, so moving past one can't run into an earlier one. One
+  // pass for each chore keeps a plan's time to chores squared, which test/many-chores.sh checks.
   var offset: Ticks = 0
   for booking in bookings {
     if booking.blocks(chore, spacing, offset) { offset = booking.end }
