@@ -32,6 +32,21 @@ fn expect_report(scenario: Str, options: Str, expected: Str) {
     == CommandResult { stdout: case_file(expected) }
 }
 
+test "a scenario is read from a file in a folder, whose lines end in CR LF" with scenarios {
+  with_tool(() => {
+    write_file("jobs/mesh.txt", case_file("mesh.txt"))
+    expect run_command("jobs/mesh.txt --chain") == CommandResult { stdout: case_file("mesh.out") }
+  })
+}
+
+test "a step may wait in groups, for nobody and along links" with scenarios {
+  with_tool(() => expect_report("patterns.txt", "--nodes", "patterns.out"))
+}
+
+test "a seed always draws the same phases and clock errors" with scenarios {
+  with_tool(() => expect_report("seed.txt", "--spacing 15 --chain --nodes", "seed.out"))
+}
+
 test "the search adds a spacing that gains time" with scenarios {
   with_tool(() => expect_report("pairs.txt", "", "pairs.out"))
 }
@@ -143,6 +158,14 @@ test "a spacing that the user chose may lose time, or gather nothing" with scena
   })
 }
 
+test "the whole report on a spacing that loses time" with scenarios {
+  with_tool(() => expect_report("loss.txt", "--spacing 10", "loss.out"))
+}
+
+test "a long route is shortened, and says how many hops it has" with scenarios {
+  with_tool(() => expect_report("hops.txt", "--spacing 100", "hops.out"))
+}
+
 test "a long chain is shortened unless it's asked for" with scenarios {
   input = """
     nodes 9
@@ -162,11 +185,7 @@ test "a long chain is shortened unless it's asked for" with scenarios {
 }
 
 test "a job with no chores, whose totals pass 64 bits" with scenarios {
-  with_tool(() => {
-    output = run_command("-", input: "nodes 20\nsteps 1\nwork {max_ticks} wait all").stdout
-    expect output.contains("20,000,000,000,000,000,000")
-    expect output.ends_with("No chore delayed the aligned job.\n")
-  })
+  with_tool(() => expect_report("totals.txt", "", "totals.out"))
 }
 
 fn failure(exit_code: u8, message: Str) -> CommandResult {
@@ -188,6 +207,30 @@ test "each failure has a message and an exit code" with scenarios {
     expect run_command("-", input: endless)
       == failure(1, "the job would run for more than 1,000,000,000,000,000,000 ticks")
     expect run_command("line --spacing 0").exit_code == 2
+  })
+}
+
+test "a node whose chores take all of its time is named" with scenarios {
+  input = """
+    nodes 8
+    steps 2
+    work 10 wait all
+    chore timer period 3 length 1 allowance 0
+    chore flush period 30 length 10 allowance 5 on 2-5
+    chore scrub period 60 length 20 allowance 5 on 5-7
+    """
+  with_tool(() => {
+    expect run_command("-", input: input)
+      == failure(1, "the chores on node 5 leave no time for work")
+  })
+}
+
+test "a chore's name is refused as a repeat before the order of its ending is" with scenarios {
+  flush = "chore flush period 40 length 3 allowance 20"
+  input = "nodes 4\nsteps 2\nwork 10 wait all\n{flush}\n{flush} on 1 phase 3\n"
+  with_tool(() => {
+    expect run_command("-", input: input)
+      == failure(1, "line 5: there's already a chore named flush")
   })
 }
 
