@@ -121,13 +121,8 @@ fn join_leader(chore: Chore, bookings: [Booking], duties: [Frozen<Duty>]) -> Pla
 
   leader = try chore.leader
   :gathered(theirs) = duties[leader].placement else return none
-
-  // The leader may skip more windows than this chore can.
-  if chore.allowance < theirs.stride - 1 or chore.period < theirs.stride { return none }
-
-  offset = first_opening(chore, theirs.spacing, bookings)
-  if offset + chore.length > theirs.spacing { return none }
-  Placement.gathered(Slot { spacing: theirs.spacing, stride: theirs.stride, offset, leader })
+  :gathered(ours) = place(chore, theirs.spacing, theirs.stride, bookings) else return none
+  Placement.gathered(Slot { ..ours, leader })
 }
 
 // If the chore fits no spacing, the reason is that of the smallest, which is tried last.
@@ -151,38 +146,41 @@ fn place_at_largest(
 
   var placement = Placement.own(:no_windows)
   for spacing in reverse spacings {
-    placement = place(chore, spacing, first_opening(chore, spacing, bookings))
+    placement = place(chore, spacing, longest_stride(chore, spacing), bookings)
     if placement is :gathered(_) { break }
   }
 
   placement
 }
 
-// Gives a chore the slot at this offset, if it can use it.
-fn place(chore: Chore, spacing: Length, offset: Ticks) -> Placement {
+// Every nth window, for the largest n that the chore's allowance and period permit. If they permit
+// none, n is 1, and `place` gives the reason.
+fn longest_stride(chore: Chore, spacing: Length) -> Length {
+  claim result % spacing == 0 and result + spacing > min(chore.allowance + 1, chore.period)
+  claim result == spacing or result <= min(chore.allowance + 1, chore.period)
+
+  limit = min(chore.allowance + 1, chore.period)
+  max(spacing, limit - limit % spacing)
+}
+
+// Gives a chore the earliest free slot in those of a spacing's windows that are `stride` apart, or
+// says why it can't have one.
+fn place(chore: Chore, spacing: Length, stride: Length, bookings: [Booking]) -> Placement {
+  proved require are_in_order(bookings)
   claim (result is :gathered(_))
-    == (spacing - 1 <= chore.allowance
-      and spacing <= chore.period
-      and offset + chore.length <= spacing)
+    == (stride - 1 <= chore.allowance
+      and stride <= chore.period
+      and first_opening(chore, spacing, bookings) + chore.length <= spacing)
   claim if result is :gathered(slot) {
-    slot.spacing == spacing
-      and slot.offset == offset
-      and slot.leader is none
-      and slot.stride - 1 <= chore.allowance
-      and slot.stride <= chore.period
+    slot == Slot { spacing, stride, offset: first_opening(chore, spacing, bookings) }
   }
 
-  // It uses every nth window, for the largest n that it can.
-  claim if result is :gathered(slot) {
-    slot.stride % spacing == 0 and slot.stride + spacing > min(chore.allowance + 1, chore.period)
-  }
+  if chore.allowance < stride - 1 { return :own(:short_allowance) }
+  if chore.period < stride { return :own(:short_period) }  // A slot holds only one run.
 
-  if chore.allowance < spacing - 1 { return :own(:short_allowance) }
-  if chore.period < spacing { return :own(:short_period) }  // A slot holds only one run.
+  offset = first_opening(chore, spacing, bookings)
   if offset + chore.length > spacing { return :own(:no_room) }
-
-  longest_stride = min(chore.allowance + 1, chore.period)
-  :gathered(Slot { spacing, stride: longest_stride - longest_stride % spacing, offset })
+  :gathered(Slot { spacing, stride, offset })
 }
 
 // How far into this spacing's windows its slots reach, or 0 if it holds none.

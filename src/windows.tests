@@ -8,7 +8,13 @@ fn chore(period: Length, length: Length, allowance: Ticks) -> Chore {
   Chore { name: "chore", period, length, allowance }
 }
 
-test place {
+// An earlier chore has taken this many ticks at the start of each window.
+fn placement_after(placed: Chore, spacing: Length, taken: Ticks) -> Placement {
+  earlier: List<Chore> = if taken > 0 { [chore(spacing, taken, spacing)] } else { [] }
+  plan(earlier + [placed], [spacing]).duties[earlier.size].placement
+}
+
+test placement_after {
   chore(100, 5, 9), 10, 0   => :gathered(Slot { spacing: 10, stride: 10, offset: 0, leader: none })
   chore(100, 5, 8), 10, 0   => :own(:short_allowance)
   chore(100, 5, 38), 10, 5  => :gathered(Slot { spacing: 10, stride: 30, offset: 5, leader: none })
