@@ -11,39 +11,15 @@ pub proof fn later_chores_move_nothing(a: [Chore], b: [Chore], spacings: Spacing
   if count > 0 and plan(a, spacings) returns ours and plan(b, spacings) returns theirs {
     id = count - 1
     later_chores_move_nothing(a, b, spacings, id)
+
+    // The earlier slots are the same in both plans, so each could have given this chore the slot
+    // that the other did. Neither passes up a better one, so they gave it the same.
     (before_a, before_b) = (ours.duties[..id], theirs.duties[..id])
-    only_one_slot_is_right(ours.duties[id], theirs.duties[id], before_a, before_b, spacings)
+    prove leaders_slot(a[id], before_a) == leaders_slot(b[id], before_b)
+    prove if ours.duties[id].slot() is some(slot) { can_use(b[id], slot, slot.offset, before_b) }
+    prove if theirs.duties[id].slot() is some(slot) { can_use(a[id], slot, slot.offset, before_a) }
+    prove ours.duties[id].slot() == theirs.duties[id].slot()
   }
-}
-
-proof fn only_one_slot_is_right(
-  a: Duty,
-  b: Duty,
-  before_a: [Frozen<Duty>],
-  before_b: [Frozen<Duty>],
-  spacings: [Length],
-) {
-  require a.chore == b.chore, before_a.size == before_b.size
-  require every id, duty in before_a {
-    duty.chore == before_b[id].chore and duty.slot() == before_b[id].slot()
-  }
-
-  require a.is_placed_after(before_a, spacings), b.is_placed_after(before_b, spacings)
-  claim a.slot() == b.slot()
-
-  prove leaders_slot(a.chore, before_a) == leaders_slot(b.chore, before_b)
-  prove if a.placement is :gathered(slot) { fits_at(b.chore, slot.spacing, slot.offset, before_b) }
-}
-
-// All that `plan` claims of one chore's slot.
-spec fn Duty.is_placed_after(self, earlier: [Frozen<Duty>], spacings: [Length]) -> Bool {
-  @is_in_windows(spacings)
-    and (if @placement is :gathered(slot) { can_use(@chore, slot, slot.offset, earlier) })
-    and @placement.is_where_its_leader_is(@chore, earlier)
-    and @placement.joins_if_it_can(@chore, earlier)
-    and (@placement.has_joined()
-      or (@placement.passes_up_nothing(@chore, spacings, earlier)
-        and @placement.skips_all_it_can(@chore)))
 }
 
 spec fn Duty.slot(self) -> Slot? {
