@@ -112,11 +112,11 @@ fn join_leader(chore: Chore, bookings: [Booking], duties: [Frozen<Duty>]) -> Pla
       and placement.is_where_its_leader_is(chore, duties)
       and placement.joins_if_it_can(chore, duties)
       and placement is :gathered(slot)
-      and can_use(chore, slot, slot.offset, duties)
+      and fits_at_stride_of(chore, slot, slot.offset, duties)
   }
 
   claim if result is none and leaders_slot(chore, duties) is some(theirs) {
-    every offset: Ticks { not can_use(chore, theirs, offset, duties) }
+    every offset: Ticks { not fits_at_stride_of(chore, theirs, offset, duties) }
   }
 
   leader = try chore.leader
@@ -137,7 +137,7 @@ fn place_at_largest(
     spacings.has(slot.spacing)
       and slot.stride % slot.spacing == 0
       and slot.stride <= min(chore.allowance + 1, chore.period)
-      and fits_at(chore, slot.spacing, slot.offset, duties)
+      and fits_at_spacing(chore, slot.spacing, slot.offset, duties)
   }
 
   claim not result.has_joined() and result.skips_all_it_can(chore)

@@ -16,8 +16,14 @@ pub proof fn later_chores_move_nothing(a: [Chore], b: [Chore], spacings: Spacing
     // that the other did. Neither passes up a better one, so they gave it the same.
     (before_a, before_b) = (ours.duties[..id], theirs.duties[..id])
     prove leaders_slot(a[id], before_a) == leaders_slot(b[id], before_b)
-    prove if ours.duties[id].slot() is some(slot) { can_use(b[id], slot, slot.offset, before_b) }
-    prove if theirs.duties[id].slot() is some(slot) { can_use(a[id], slot, slot.offset, before_a) }
+    prove if ours.duties[id].slot() is some(slot) {
+      fits_at_stride_of(b[id], slot, slot.offset, before_b)
+    }
+
+    prove if theirs.duties[id].slot() is some(slot) {
+      fits_at_stride_of(a[id], slot, slot.offset, before_a)
+    }
+
     prove ours.duties[id].slot() == theirs.duties[id].slot()
   }
 }

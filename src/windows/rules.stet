@@ -32,7 +32,7 @@ spec fn Placement.is_where_its_leader_is(self, chore: Chore, earlier: [Frozen<Du
 spec fn Placement.joins_if_it_can(self, chore: Chore, earlier: [Frozen<Duty>]) -> Bool {
   theirs = leaders_slot(chore, earlier) else return true
   every offset: Ticks {
-    if can_use(chore, theirs, offset, earlier) {
+    if fits_at_stride_of(chore, theirs, offset, earlier) {
       self is :gathered(ours) and ours.leader is not none and ours.offset <= offset
     }
   }
@@ -49,7 +49,7 @@ spec fn Placement.passes_up_nothing(
 ) -> Bool {
   every spacing in spacings {
     every offset: Ticks {
-      if fits_at(chore, spacing, offset, others) {
+      if fits_at_spacing(chore, spacing, offset, others) {
         self is :gathered(slot)
           and (slot.spacing > spacing or (slot.spacing == spacing and slot.offset <= offset))
       }
@@ -81,16 +81,21 @@ spec fn leaders_slot(chore: Chore, earlier: [Frozen<Duty>]) -> Slot? {
   if leader < earlier.size and earlier[leader].placement is :gathered(slot) { slot } else { none }
 }
 
-// The chore fits at this offset, even if it has only the windows that this slot is in.
-spec fn can_use(chore: Chore, slot: Slot, offset: Int, others: [Frozen<Duty>]) -> Bool {
+// The chore fits at this offset, even if it may use only the windows that this slot is in.
+spec fn fits_at_stride_of(chore: Chore, slot: Slot, offset: Int, others: [Frozen<Duty>]) -> Bool {
   slot.stride - 1 <= chore.allowance
     and slot.stride <= chore.period
-    and fits_at(chore, slot.spacing, offset, others)
+    and fits_at_spacing(chore, slot.spacing, offset, others)
 }
 
-// Every run of the chore could wait for a slot at this offset, which would end before the next
-// window and overlap none of the others.
-spec fn fits_at(chore: Chore, spacing: Length, offset: Int, others: [Frozen<Duty>]) -> Bool {
+// The chore fits at this offset, if it may use all of the spacing's windows. Every run could wait
+// for that slot, which would end before the next window and overlap none of the others.
+spec fn fits_at_spacing(
+  chore: Chore,
+  spacing: Length,
+  offset: Int,
+  others: [Frozen<Duty>],
+) -> Bool {
   spacing - 1 <= chore.allowance
     and spacing <= chore.period
     and offset + chore.length <= spacing
