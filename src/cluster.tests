@@ -1,6 +1,6 @@
 import ./chores { Chore }
 import ./model
-import ./samples
+import ./samples { chore }
 import ./scenario { Clocks }
 import ./units { NodeRange }
 
@@ -28,12 +28,11 @@ test "jumping between events agrees with going tick by tick" (seed: Int) {
 }
 
 fn with_one_chore(phase: Ticks?, take clocks: List<Clocks>) -> Scenario {
-  chore = Chore { name: "chore", period: 100, length: 1, allowance: 99, phase }
   Scenario {
     nodes: 200,
     steps: 1,
     stages: [Stage { work: 1, wait: :groups(1) }],
-    chores: [chore],
+    chores: [Chore { ..chore(100, 1, 99), phase }],
     clocks,
   }
 }
@@ -62,7 +61,7 @@ test "random phases depend on the node and the seed, and not on the plan" {
 }
 
 test "a node's clock error and each of its phases are drawn apart" {
-  drawn = Chore { name: "drawn", period: 3, length: 1, allowance: 0 }
+  drawn = chore(3, 1, 0)
   job = Scenario {
     ..with_one_chore(none, [Clocks { nodes: NodeRange.all(500), least: -1, most: 1 }]),
     nodes: 500,

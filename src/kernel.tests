@@ -1,9 +1,9 @@
-import ./chores { Chore }
+import ./samples { chore }
 import ./windows
 
 // Each chore is given as its phase and its length. It has a period of 100, and no allowance.
 fn kernel_with(runs: [(Ticks, Length)]) -> Kernel {
-  listed = runs.map(((_, length)) => Chore { name: "chore", period: 100, length, allowance: 0 })
+  listed = runs.map(((_, length)) => chore(100, length, 0))
   var queue = Timers()
   for id, duty in windows.plan(listed, []).duties { queue.add(timers.Timer(duty, runs[id].0, 0)) }
   Kernel(queue)

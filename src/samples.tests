@@ -1,10 +1,19 @@
-// Generates scenarios for the tests that compare the simulator with the model.
+// Builds the chores that tests share, and generates scenarios to compare with the model.
 import random { Rng }
 import ./chores { Chore }
 import ./scenario { Clocks, Scenario, Stage }
-import ./units { Length, NodeRange }
+import ./units { Length, NodeRange, Ticks }
 import ./waits { Band, Wait }
 import ./windows { Spacings }
+
+// It runs on every node, draws its phase and has no leader.
+pub fn chore(period: Length, length: Length, allowance: Ticks) -> Chore {
+  Chore { name: "chore", period, length, allowance }
+}
+
+pub fn on_nodes(first: u32, last: u32, plain: Chore) -> Chore {
+  Chore { ..plain, nodes: NodeRange { first, last } }
+}
 
 pub table Shape | most_nodes: Int | most_steps: Int | period_scale: Int {
   busy          | 8               | 8               | 1

@@ -1,9 +1,9 @@
-import ./chores { Chore }
+import ./samples { chore }
 
 type Small = Int where 1 <= it <= 30
 
 fn duty(period: Length, allowance: Ticks, spacing: Length) -> Frozen<Duty> {
-  windows.plan([Chore { name: "chore", period, length: 1, allowance }], [spacing]).duties[0]
+  windows.plan([chore(period, 1, allowance)], [spacing]).duties[0]
 }
 
 fn first_runs(take timer: Timer) -> List<(Int, Int)> {
@@ -40,7 +40,7 @@ test "a run takes the first slot after it's due, however wrong the clock is" (
 }
 
 test "runs come in order of their start, and then of their chore" (periods: List<Small>) {
-  listed = periods.map(period => Chore { name: "chore", period, length: 1, allowance: 0 })
+  listed = periods.map(period => chore(period, 1, 0))
   var timers = Timers(), fired = List<(Int, Int)>(), expected = List<(Int, Int)>()
   for planned in windows.plan(listed, []).duties { timers.add(Timer(planned, 0, 0)) }
   while timers.next_start < 60 {

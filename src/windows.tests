@@ -1,12 +1,8 @@
 import random
 import ./model
-import ./samples
+import ./samples { chore, on_nodes }
 import ./scenario { Scenario }
 import ./units { NodeRange }
-
-fn chore(period: Length, length: Length, allowance: Ticks) -> Chore {
-  Chore { name: "chore", period, length, allowance }
-}
 
 // An earlier chore has taken this many ticks at the start of each window.
 fn placement_after(placed: Chore, spacing: Length, taken: Ticks) -> Placement {
@@ -48,11 +44,7 @@ test "with no windows, every chore keeps its own schedule" (drawn: List<Chore>) 
 
 test "chores with no node in common use the same ticks of a window" {
   ranges = [(0, 3), (4, 7), (7, 8), (9, 9)]
-  listed = ranges.map(((first, last)) => Chore {
-    ..chore(50, 4, 9),
-    nodes: NodeRange { first: u32(first), last: u32(last) },
-  })
-
+  listed = ranges.map(((first, last)) => on_nodes(u32(first), u32(last), chore(50, 4, 9)))
   planned = plan(listed + [chore(50, 1, 9)], [10])
   expect planned.width(10) == 9
   expect planned.duties.map(duty => duty.placement)
@@ -60,10 +52,8 @@ test "chores with no node in common use the same ticks of a window" {
 }
 
 test "a chore takes a gap before an earlier chore's slot, if it's long enough" {
-  listed = [(0, 0), (0, 1), (1, 1)].map(((first, last)) => Chore {
-    ..chore(50, 4, 19),
-    nodes: NodeRange { first: u32(first), last: u32(last) },
-  })
+  ranges = [(0, 0), (0, 1), (1, 1)]
+  listed = ranges.map(((first, last)) => on_nodes(u32(first), u32(last), chore(50, 4, 19)))
 
   // Node 1 is free from +0 to +4, and from +8 on.
   expect plan(listed, [11]).duties[2].placement
