@@ -335,7 +335,7 @@ fn model_chain_rows(job: Scenario, nodes: [model.Node]) -> List<Text> {
 // The width and the spacing of each window that holds a slot, smallest spacing first.
 fn model_windows(job: Scenario, spacings: [Int]) -> List<(Int, Int)> {
   var widths = Map<Int, Int>()
-  for id, choice in model.lay_out(job, spacings) {
+  for id, choice in model.lay_out(job.chores, job.nodes, spacings) {
     slot = choice else continue
     edit width = widths.get_or_insert(slot.spacing, 0)
     width = max(width, slot.offset + job.chores[id].length)
@@ -346,7 +346,7 @@ fn model_windows(job: Scenario, spacings: [Int]) -> List<(Int, Int)> {
 
 fn model_schedule_rows(job: Scenario, spacings: [Int]) -> List<Text> {
   (end, nodes) = model.run(job, spacings)
-  slots = model.lay_out(job, spacings)
+  slots = model.lay_out(job.chores, job.nodes, spacings)
   has_several = model_windows(job, spacings).size >= 2
   var rows = List<Text>()
   for id, tally in model.tallies(job, spacings, end, nodes) {

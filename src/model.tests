@@ -23,7 +23,7 @@ pub data Node {
 
 // Returns when the job ends, and the state of each node then.
 pub fn run(job: Scenario, spacings: [Int]) -> (Int, List<Node>) {
-  slots = lay_out(job, spacings)
+  slots = lay_out(job.chores, job.nodes, spacings)
   rounds = job.steps * job.stages.size
   var nodes = List.filled_by(job.nodes, id => new_node(job, id)), tick = 0
   while nodes.any(node => node.arrivals.size < rounds) {
@@ -90,21 +90,22 @@ fn new_node(job: Scenario, id: Int) -> Node {
     )
   }
 
-  neighbors = job.stages.map(stage => ids(job).filter(other => waits_for(stage.wait, id, other)))
+  neighbors =
+    job.stages.map(stage => ids(job.nodes).filter(other => waits_for(stage.wait, id, other)))
   Node { clock_error, phases, neighbors }
 }
 
-fn ids(job: Scenario) -> List<Int> { List.filled_by(job.nodes, id => id) }
+fn ids(nodes: Int) -> List<Int> { List.filled_by(nodes, id => id) }
 
 // A gathered chore may start this far into every nth window of its spacing.
 pub data Slot { spacing: Int, offset: Int, stride: Int, has_joined: Bool = false }
 
 // Returns each chore's slot, or none if it keeps its own schedule. The spacings are in any order.
-pub fn lay_out(job: Scenario, spacings: [Int]) -> List<Slot?> {
+pub fn lay_out(chores: [Chore], nodes: Int, spacings: [Int]) -> List<Slot?> {
   // the spacing, node and offset of each tick in a slot
   var slots = List<Slot?>(), taken = Set<(Int, Int, Int)>()
-  for chore in job.chores {
-    hosts = ids(job).filter(id => is_host(id, chore))
+  for chore in chores {
+    hosts = ids(nodes).filter(id => is_host(id, chore))
     choices = spacings.filter_map(spacing => free_slot(chore, hosts, spacing, taken))
     choice = slot_with_leader(chore, slots, choices) else choices.max_by(slot => slot.spacing)
     if choice is some(slot) {
@@ -199,7 +200,7 @@ pub data Tally { started: Int, pending: Int, longest_postponement: Int }
 // Returns each chore's tally, from a finished run. The kernels tick on after the job, to see when
 // its pending runs start.
 pub fn tallies(job: Scenario, spacings: [Int], end: Int, take nodes: List<Node>) -> List<Tally> {
-  slots = lay_out(job, spacings)
+  slots = lay_out(job.chores, job.nodes, spacings)
   for edit node in nodes {
     var tick = end
     while node.pending.any(((_, due)) => due < end) {
@@ -222,7 +223,7 @@ pub fn tallies(job: Scenario, spacings: [Int], end: Int, take nodes: List<Node>)
 // Returns the chain's node in each round, from the nodes of a finished run.
 pub fn chain(job: Scenario, nodes: [Node]) -> List<Int> {
   rounds = job.steps * job.stages.size
-  var backward: List<Int> = [last_of(ids(job), rounds - 1, nodes)]
+  var backward: List<Int> = [last_of(ids(job.nodes), rounds - 1, nodes)]
   for round in reverse 0..rounds - 1 {
     waiter = backward[backward.size - 1]
     neighbors = nodes[waiter].neighbors[round % job.stages.size]

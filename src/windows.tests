@@ -1,7 +1,6 @@
 import random
 import ./model
 import ./samples { chore, on_nodes }
-import ./scenario { Scenario }
 import ./units { NodeRange }
 
 // An earlier chore has taken this many ticks at the start of each window.
@@ -146,46 +145,42 @@ test "the slots are the model's, at every spacing" (seed: Int) {
   var rng = random.new(seed)
   job = samples.scenario(:busy, edit rng)
   for spacing in 1..45 {
-    expect slots_of(plan(job.chores, [spacing])) == model.lay_out(job, [spacing])
+    expect slots_of(plan(job.chores, [spacing])) == model.lay_out(job.chores, job.nodes, [spacing])
   }
 }
 
 // Gaps only arise among several chores on different nodes, which few whole scenarios have.
-test "the slots are the model's in a crowded window" (seed: Int) {
-  var rng = random.new(seed)
-  job = samples.scenario(:busy, edit rng)
-  crowd = List.filled_by(12, _ => Chore {
-    ..chore(50, rng.between(1, 6), 49),
-    nodes: samples.any_range(job.nodes, edit rng),
-  })
-
-  spacings = samples.spacings_up_to(each(12, 50), edit rng)
-  expect slots_of(plan(crowd, spacings))
-    == model.lay_out(Scenario { ..job, chores: crowd }, spacings)
+table Crowd    | periods: (Int, Int) | allowances: (Int, Int) | max_length: Int | max_spacing: Int {
+  // These can wait for any window, so only room keeps them out.
+  patient      | (50, 50)            | (49, 49)               | 6               | 50
+  // These periods and allowances are close, so that many just can or just can't join.
+  with_leaders | (10, 30)            | (5, 30)                | 4               | 30
 }
 
-// Their periods and allowances are close, so that many just can or just can't join.
-fn crowd_with_leaders(nodes: Int, edit rng: random.Rng) -> List<Chore> {
-  List.filled_by(12, id => Chore {
-    ..chore(rng.between(10, 30), rng.between(1, 4), rng.between(5, 30)),
-    nodes: samples.any_range(nodes, edit rng),
-    leader: samples.any_leader(id, edit rng),
+fn Crowd.draw(self, nodes: Int, edit rng: random.Rng) -> (List<Chore>, Spacings) {
+  crowd = List.filled_by(12, id => {
+    period = rng.between(@periods.0, @periods.1)
+    allowance = rng.between(@allowances.0, @allowances.1)
+    Chore {
+      ..chore(period, rng.between(1, @max_length), allowance),
+      nodes: samples.any_range(nodes, edit rng),
+      leader: if self is :with_leaders { samples.any_leader(id, edit rng) } else { none },
+    }
   })
+
+  (crowd, samples.spacings_up_to(each(12, @max_spacing), edit rng))
 }
 
-test "the slots are the model's in a crowd with leaders" (seed: Int) {
+test "the slots are the model's in a crowd" (seed: Int) {
   var rng = random.new(seed)
-  job = samples.scenario(:busy, edit rng)
-  crowd = crowd_with_leaders(job.nodes, edit rng)
-  spacings = samples.spacings_up_to(each(12, 30), edit rng)
-  expect slots_of(plan(crowd, spacings))
-    == model.lay_out(Scenario { ..job, chores: crowd }, spacings)
+  nodes = rng.between(1, 8)
+  (crowd, spacings) = each(Crowd.all).draw(nodes, edit rng)
+  expect slots_of(plan(crowd, spacings)) == model.lay_out(crowd, nodes, spacings)
 }
 
 test "a leader moves no earlier chore, and no chore at all unless it's joined" (seed: Int) {
   var rng = random.new(seed)
-  crowd = crowd_with_leaders(8, edit rng)
-  spacings = samples.spacings_up_to(each(12, 30), edit rng)
+  (crowd, spacings) = Crowd.with_leaders.draw(8, edit rng)
   placed = plan(crowd, spacings).duties.map(duty => duty.placement)
   for id, placement in placed {
     var without = copy crowd
