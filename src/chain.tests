@@ -45,7 +45,7 @@ test "the blame adds up to the job's delay" (seed: Int) {
   measured = outcome.measure(job, windows.plan(job.chores, samples.spacings_up_to(20, edit rng)))
   chain = measured.chain
   expect chain.delays.sum(delay => delay.ticks) == measured.job_ticks - job.ideal_ticks()
-  expect chain.delays.all(delay => job.chores[delay.chore].runs_on(chain.nodes[delay.round]))
+  expect chain.delays.all(delay => job.chores[delay.chore].nodes.has(chain.nodes[delay.round]))
 }
 
 test "the chain and its blame are the model's" (seed: Int) {

@@ -5,54 +5,41 @@ pub data Chore {
   name: Text,
   period: Length,
   length: Length,
-  allowance: Ticks,          // how long after it falls due a run may start
-  phase: Ticks? = none,      // when it falls due by each node's clock, or none if that's random
-  nodes: NodeRange? = none,  // where it runs, or none for everywhere
-  leader: Size? = none,      // the position of an earlier chore, whose windows it's to join
-}
-
-pub fn Chore.runs_on(self, node: Int) -> Bool {
-  if @nodes is some(range) { range.has(node) } else { true }
-}
-
-pub fn Chore.shares_a_node_with(self, other: Chore) -> Bool {
-  claim result == any node: u32 { @runs_on(node) and other.runs_on(node) }
-
-  spec first: u32 = max(@nodes?.first else 0, other.nodes?.first else 0)
-  prove if @runs_on(first) and other.runs_on(first) {
-    any node: u32 { @runs_on(node) and other.runs_on(node) }
-  }
-
-  @runs_on_any_of(other.nodes)
-}
-
-// As in a chore, none means all nodes.
-pub fn Chore.runs_on_any_of(self, nodes: NodeRange?) -> Bool {
-  (some(ours), some(theirs)) = (@nodes, nodes) else return true
-  ours.first <= theirs.last and theirs.first <= ours.last
+  allowance: Ticks,      // how long after it falls due a run may start
+  phase: Ticks? = none,  // when it falls due by each node's clock, or none if that's random
+  nodes: NodeRange,      // where it runs
+  leader: Size? = none,  // the position of an earlier chore, whose windows it's to join
 }
 
 // Returns a node whose chores take all of its time, so that a job would never finish there.
 pub fn overloaded_node(chores: [Chore]) -> Int? {
-  // The load only rises where some chore's range begins.
+  // Dividing in 128 bits is slow, so it's done once for each chore, and not again for each node.
+  loads = chores.map(chore => chore.load())
+
+  // A node's total only rises where some chore's range begins.
   for chore in chores {
-    node = Int(chore.nodes?.first else 0)
-    if is_overloaded(chores, node) { return node }
+    node = Int(chore.nodes.first)
+    if fill_a_node(loads.filter(load => load.nodes.has(node))) { return node }
   }
 
   none
 }
 
-// Each share is rounded up to a multiple of 2^-64, so that three thirds count as a full load.
-fn is_overloaded(chores: [Chore], node: Int) -> Bool {
-  full_load = i128(1 << 32) * (1 << 32)
-  var load = i128(0)
-  for chore in chores {
-    if chore.runs_on(node) {
-      load += (full_load * chore.length + chore.period - 1) / chore.period
-    }
+const full_share = i128(1 << 32) * (1 << 32)
 
-    if load >= full_load { return true }
+// How much of each of these nodes' time a chore takes, out of `full_share`.
+data Load { nodes: NodeRange, share: i128 }
+
+// The share is rounded up, so that three thirds fill a node.
+fn Chore.load(self) -> Load {
+  Load { nodes: @nodes, share: (full_share * @length + @period - 1) / @period }
+}
+
+fn fill_a_node(loads: [Load]) -> Bool {
+  var total = i128(0)
+  for load in loads {
+    total += load.share
+    if total >= full_share { return true }
   }
 
   false

@@ -84,7 +84,7 @@ fn boot(job: Scenario, plan: Plan, node: Int) -> Kernel {
   for done, duty in plan.duties {
     invariant every other: Frozen<Duty> {
       queue.queue.count(timer => timer.duty == other)
-        == if other.chore.runs_on(node) { plan.duties[..done].count_of(other) } else { 0 }
+        == if other.chore.nodes.has(node) { plan.duties[..done].count_of(other) } else { 0 }
     }
 
     invariant every timer in queue.queue {
@@ -93,7 +93,7 @@ fn boot(job: Scenario, plan: Plan, node: Int) -> Kernel {
         and if timer.duty.chore.phase is some(given) { timer.phase == given }
     }
 
-    if not duty.chore.runs_on(node) { continue }
+    if not duty.chore.nodes.has(node) { continue }
     phase = duty.chore.phase else phase_rng.below(duty.chore.period)
     queue.add(Timer(duty, phase, clock_error))
   }
@@ -108,7 +108,7 @@ pub spec fn are_timers_for(job: Scenario, plan: Plan, node: Int, queue: [Timer])
   (least, most) = if clocks is some(range) { (range.least, range.most) } else { (0, 0) }
   (every duty: Frozen<Duty> {
     queue.count(timer => timer.duty == duty)
-      == if duty.chore.runs_on(node) { plan.duties.count_of(duty) } else { 0 }
+      == if duty.chore.nodes.has(node) { plan.duties.count_of(duty) } else { 0 }
   })
     and every timer in queue {
       0 <= timer.due < timer.duty.chore.period

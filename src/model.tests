@@ -143,10 +143,7 @@ fn ticks_of(spacing: Int, hosts: [Int], offset: Int, length: Int) -> List<(Int, 
   hosts.flat_map(id => List.filled_by(length, tick => (spacing, id, offset + tick)))
 }
 
-fn is_host(id: Int, chore: Chore) -> Bool {
-  range = chore.nodes else return true
-  range.first <= id <= range.last
-}
+fn is_host(id: Int, chore: Chore) -> Bool { chore.nodes.first <= id <= chore.nodes.last }
 
 fn start_chores(job: Scenario, slots: [Slot?], tick: Int, edit node: Node) {
   clock = tick + node.clock_error

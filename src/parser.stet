@@ -191,7 +191,7 @@ fn read_chore(nodes: NodeCount, earlier: [Chore], edit words: Words) -> Chore {
   words.keyword("allowance")
   allowance = words.number("the allowance", 0, max_ticks)
 
-  var chore = Chore { name, period, length, allowance }
+  var chore = Chore { name, period, length, allowance, nodes: NodeRange.all(nodes) }
   if words.accept("phase") { chore.phase = words.number("the phase", 0, period - 1) }
   if words.accept("on") { chore.nodes = read_range(nodes, edit words) }
   if words.accept("with") { chore.leader = read_leader(earlier, edit words) }

@@ -36,7 +36,13 @@ test "every part of the format" {
       Stage { work: 7, wait: :bands(links) },
     ],
     chores: [
-      Chore { name: "timer", period: 100, length: 2, allowance: 0 },
+      Chore {
+        name: "timer",
+        period: 100,
+        length: 2,
+        allowance: 0,
+        nodes: NodeRange { first: 0, last: 5 },
+      },
       Chore {
         name: "flush",
         period: 900,

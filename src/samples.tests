@@ -2,13 +2,13 @@
 import random { Rng }
 import ./chores { Chore }
 import ./scenario { Clocks, Scenario, Stage }
-import ./units { Length, NodeRange, Ticks }
+import ./units { Length, NodeRange, Ticks, max_nodes }
 import ./waits { Band, Wait }
 import ./windows { Spacings }
 
-// It runs on every node, draws its phase and has no leader.
+// It runs on every node of any cluster, draws its phase and has no leader.
 pub fn chore(period: Length, length: Length, allowance: Ticks) -> Chore {
-  Chore { name: "chore", period, length, allowance }
+  Chore { name: "chore", period, length, allowance, nodes: NodeRange.all(max_nodes) }
 }
 
 pub fn on_nodes(first: u32, last: u32, plain: Chore) -> Chore {
@@ -100,7 +100,7 @@ fn any_chore(id: Int, shape: Shape, nodes: Int, edit rng: Rng) -> Chore {
     length,
     allowance: rng.below(40 * scale),
     phase: if rng.chance(0.5) { rng.below(2 * period) } else { none },
-    nodes: if rng.chance(0.4) { any_range(nodes, edit rng) } else { none },
+    nodes: if rng.chance(0.4) { any_range(nodes, edit rng) } else { NodeRange.all(nodes) },
     leader: any_leader(id, edit rng),
   }
 }

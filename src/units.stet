@@ -14,6 +14,7 @@ pub type ClockError = Int where -max_ticks <= it <= max_ticks
 
 pub type NodeCount = Int where 1 <= it <= max_nodes
 
+// The nodes that a chore or a clock line applies to.
 pub data NodeRange { first: u32, last: u32 } where first <= last
 
 pub fn NodeRange.all(nodes: NodeCount) -> NodeRange { NodeRange { first: 0, last: u32(nodes - 1) } }
@@ -24,4 +25,15 @@ pub fn NodeRange.covers(self, other: NodeRange) -> Bool {
   claim result == every node in Int(other.first)..=Int(other.last) { @has(node) }
 
   @has(other.first) and @has(other.last)
+}
+
+pub fn NodeRange.overlaps(self, other: NodeRange) -> Bool {
+  claim result == any node: u32 { @has(node) and other.has(node) }
+
+  spec first: u32 = max(@first, other.first)
+  prove if @has(first) and other.has(first) {
+    any node: u32 { @has(node) and other.has(node) }
+  }
+
+  @first <= other.last and other.first <= @last
 }

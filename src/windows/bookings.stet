@@ -3,7 +3,7 @@ part of windows
 
 // The ticks that a slot takes. Every later chore scans these, which is quicker than following the
 // pointers to the duties.
-data Booking { spacing: Length, start: Ticks, end: Ticks, nodes: NodeRange? }
+data Booking { spacing: Length, start: Ticks, end: Ticks, nodes: NodeRange }
 
 fn Duty.booking(self) -> Booking? {
   :gathered(slot) = @placement else return none
@@ -41,7 +41,7 @@ fn Booking.blocks(self, chore: Chore, spacing: Length, offset: Ticks) -> Bool {
   offset < @end
     and @start < offset + chore.length
     and @spacing == spacing
-    and chore.runs_on_any_of(@nodes)
+    and @nodes.overlaps(chore.nodes)
 }
 
 spec fn are_in_order(bookings: [Booking]) -> Bool {

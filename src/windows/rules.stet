@@ -15,7 +15,7 @@ pub spec fn Duty.is_in_windows(self, spacings: [Length]) -> Bool {
 spec fn Duty.is_clear_of(self, other: Duty) -> Bool {
   (:gathered(ours), :gathered(theirs)) = (@placement, other.placement) else return true
   ours.spacing != theirs.spacing
-    or not other.chore.shares_a_node_with(@chore)
+    or not other.chore.nodes.overlaps(@chore.nodes)
     or ours.offset + @chore.length <= theirs.offset
     or theirs.offset + other.chore.length <= ours.offset
 }
@@ -107,7 +107,7 @@ spec fn fits_at_spacing(
 spec fn Duty.leaves_room_for(self, chore: Chore, spacing: Length, offset: Int) -> Bool {
   :gathered(slot) = @placement else return true
   slot.spacing != spacing
-    or not chore.shares_a_node_with(@chore)
+    or not chore.nodes.overlaps(@chore.nodes)
     or slot.offset + @chore.length <= offset
     or offset + chore.length <= slot.offset
 }
