@@ -55,51 +55,57 @@ type Draft {
   clock_line_numbers: List<Int> = [],
 }
 
-fn Draft.add_line(edit self, line_number: Int, edit words: Words) {
-  if @nodes is some(nodes) {
-    @add_setting(nodes, line_number, edit words)
-  } else {
-    words.keyword("nodes")
-    @nodes = words.number("the number of nodes", 1, max_nodes)
-  }
+// What one line says.
+type Line =
+  | nodes(NodeCount)
+  | steps(StepCount)
+  | seed(Int)
+  | work(Stage)
+  | chore(Chore)
+  | clock(Clocks)
 
+// A line is read to its end before it's added. Otherwise a mistyped `on` would make a clock line
+// seem to cover all nodes, and it would be refused for the wrong reason.
+fn Draft.add_line(edit self, line_number: Int, edit words: Words) {
+  line = @read_line(edit words)
   words.end()
+  match take line {
+    :nodes(nodes) => @nodes = nodes
+    :steps(steps) => @steps = steps
+    :seed(seed) => @seed = seed
+    :work(stage) => @stages.push(stage)
+    :chore(chore) => @chores.push(chore)
+    :clock(clocks) => {
+      @clocks.add(clocks) catch e {
+        replaced = @clock_line_numbers[e.earlier]
+        fail Invalid { message: "this replaces line {replaced} on all of its nodes" }
+      }
+
+      @clock_line_numbers.push(line_number)
+    }
+  }
 }
 
-fn Draft.add_setting(edit self, nodes: NodeCount, line_number: Int, edit words: Words) {
+fn Draft.read_line(self, edit words: Words) -> Line {
+  nodes = @nodes else {
+    words.keyword("nodes")
+    return :nodes(words.number("the number of nodes", 1, max_nodes))
+  }
+
   if words.accept("steps") {
     if @steps is not none { fail Invalid { message: "steps is given twice" } }
-    @steps = words.number("the number of steps", 1, max_ticks)
-  } else if words.accept("seed") {
-    if @seed is not none { fail Invalid { message: "seed is given twice" } }
-    @seed = words.number("the seed", 0, Int.max_value())
-  } else if words.accept("work") {
-    work = words.number("the work", 1, max_ticks)
-    words.keyword("wait")
-    @stages.push(Stage { work, wait: read_wait(nodes, edit words) })
-  } else if words.accept("chore") {
-    chore = read_chore(nodes, @chores, edit words)
-    if @chores.any(other => other.name == chore.name) {
-      fail Invalid { message: "there's already a chore named {chore.name}" }
-    }
-
-    if words.accept("phase") or words.accept("on") or words.accept("with") {
-      fail Invalid { message: "phase, on and with have to come in that order, once each" }
-    }
-
-    @chores.push(chore)
-  } else if words.accept("clock") {
-    clocks = read_clocks(nodes, edit words)
-    words.end()  // A mistyped `on` would make the line seem to cover all nodes.
-    @clocks.add(clocks) catch e {
-      replaced = @clock_line_numbers[e.earlier]
-      fail Invalid { message: "this replaces line {replaced} on all of its nodes" }
-    }
-
-    @clock_line_numbers.push(line_number)
-  } else {
-    fail words.expected("steps, work, chore, clock or seed")
+    return :steps(words.number("the number of steps", 1, max_ticks))
   }
+
+  if words.accept("seed") {
+    if @seed is not none { fail Invalid { message: "seed is given twice" } }
+    return :seed(words.number("the seed", 0, Int.max_value()))
+  }
+
+  if words.accept("work") { return :work(read_stage(nodes, edit words)) }
+  if words.accept("chore") { return :chore(read_chore(nodes, @chores, edit words)) }
+  if words.accept("clock") { return :clock(read_clocks(nodes, edit words)) }
+  fail words.expected("steps, work, chore, clock or seed")
 }
 
 fn Draft.finish(take self) -> Scenario {
@@ -127,6 +133,12 @@ fn Draft.finish(take self) -> Scenario {
     clocks: @clocks.lines,
     seed: @seed else 0,
   }
+}
+
+fn read_stage(nodes: NodeCount, edit words: Words) -> Stage {
+  work = words.number("the work", 1, max_ticks)
+  words.keyword("wait")
+  Stage { work, wait: read_wait(nodes, edit words) }
 }
 
 fn read_wait(nodes: NodeCount, edit words: Words) -> Wait {
@@ -195,6 +207,16 @@ fn read_chore(nodes: NodeCount, earlier: [Chore], edit words: Words) -> Chore {
   if words.accept("phase") { chore.phase = words.number("the phase", 0, period - 1) }
   if words.accept("on") { chore.nodes = read_range(nodes, edit words) }
   if words.accept("with") { chore.leader = read_leader(earlier, edit words) }
+
+  // A repeated name is reported after any mistake in the words so far, and before a leftover word.
+  if earlier.any(other => other.name == name) {
+    fail Invalid { message: "there's already a chore named {name}" }
+  }
+
+  if words.accept("phase") or words.accept("on") or words.accept("with") {
+    fail Invalid { message: "phase, on and with have to come in that order, once each" }
+  }
+
   chore
 }
 

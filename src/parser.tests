@@ -195,6 +195,12 @@ test "only a chore line is told about the order, and only if it has no earlier m
     == "line 5: there's already a chore named a"
 }
 
+test "a repeated name is reported after a mistake in the chore, and before a leftover word" {
+  twice = "chore a {light}\nchore a {light}"
+  expect line_refusal("{twice} on 3-1") == "line 5: the range 3-1 runs backward"
+  expect line_refusal("{twice} soon") == "line 5: there's already a chore named a"
+}
+
 test parse_spacings {
   "30"                          => [30]
   "10_000+2_000"                => [2000, 10_000]
