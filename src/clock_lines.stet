@@ -3,38 +3,41 @@ import sorted { SortedMap }
 import ./scenario { Clocks, has_no_replaced_line }
 import ./units { NodeRange }
 
+// A clock line, and its number in the file.
+pub data ClockLine { number: Int, clocks: Clocks }
+
 pub type ClockLines {
-  pub readonly lines: List<Clocks> = [],
+  pub readonly lines: List<ClockLine> = [],
   // A new line that covers any line covers one of these, so it needn't be compared with them all.
   innermost: InnermostRanges = InnermostRanges {},
 }
-  claim has_no_replaced_line(@lines)
+  claim has_no_replaced_line(@lines.map(line => line.clocks))
   claim every range: NodeRange {
-    @innermost.has_one_in(range) == any line in @lines { range.covers(line.nodes) }
+    @innermost.has_one_in(range) == any line in @lines { range.covers(line.clocks.nodes) }
   }
 
-// The line that's refused has every node of the one at this position.
-pub data Replaces { earlier: Size }
+// The line that's refused has every node of this one.
+pub data Replaces { earlier: ClockLine }
 
 pub fn ClockLines.new() -> ClockLines { ClockLines {} }
 
-pub fn ClockLines.add(edit self, line: Clocks) {
-  claim fails == any earlier in old @lines { line.nodes.covers(earlier.nodes) }
+pub fn ClockLines.add(edit self, line: ClockLine) {
+  claim fails == any earlier in old @lines { line.covers(earlier) }
   claim @lines == if succeeds { old @lines + [line] } else { old @lines }
 
   // Of the lines that it covers, the earliest is named.
-  claim if fails Replaces { earlier } {
-    @lines.find_where(other => line.nodes.covers(other.nodes)) == earlier
-  }
+  claim if fails Replaces { earlier } { @lines.first_where(other => line.covers(other)) == earlier }
 
-  if not @innermost.add(line.nodes) {
-    earlier = @lines.find_where(other => line.nodes.covers(other.nodes))
+  if not @innermost.add(line.clocks.nodes) {
+    earlier = @lines.first_where(other => line.covers(other))
       else panic("each of the innermost ranges is a line's")
     fail Replaces { earlier }
   }
 
   @lines.push(line)
 }
+
+fn ClockLine.covers(self, other: ClockLine) -> Bool { @clocks.nodes.covers(other.clocks.nodes) }
 
 // Ranges of which none covers another, so that their last nodes rise with their first.
 type InnermostRanges { last_by_first: SortedMap<u32, u32> = SortedMap.new() }

@@ -1,6 +1,6 @@
 // Reads a scenario, or the spacings of a plan, from text. README.md describes the formats.
 import ./chores { Chore }
-import ./clock_lines { ClockLines }
+import ./clock_lines { ClockLine, ClockLines }
 import ./scenario { Clocks, Scenario, Stage, StepCount }
 import ./units { Length, NodeCount, NodeRange, max_nodes, max_ticks }
 import ./waits { Band, Wait }
@@ -52,7 +52,6 @@ type Draft {
   stages: List<Stage> = [],
   chores: List<Chore> = [],
   clocks: ClockLines = ClockLines(),
-  clock_line_numbers: List<Int> = [],
 }
 
 // What one line says.
@@ -75,13 +74,8 @@ fn Draft.add_line(edit self, line_number: Int, edit words: Words) {
     :seed(seed) => @seed = seed
     :work(stage) => @stages.push(stage)
     :chore(chore) => @chores.push(chore)
-    :clock(clocks) => {
-      @clocks.add(clocks) catch e {
-        replaced = @clock_line_numbers[e.earlier]
-        fail Invalid { message: "this replaces line {replaced} on all of its nodes" }
-      }
-
-      @clock_line_numbers.push(line_number)
+    :clock(clocks) => @clocks.add(ClockLine { number: line_number, clocks }) catch e {
+      fail Invalid { message: "this replaces line {e.earlier.number} on all of its nodes" }
     }
   }
 }
@@ -130,7 +124,7 @@ fn Draft.finish(take self) -> Scenario {
     steps,
     stages: @stages,
     chores: @chores,
-    clocks: @clocks.lines,
+    clocks: @clocks.lines.map(line => line.clocks),
     seed: @seed else 0,
   }
 }
