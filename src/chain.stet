@@ -42,8 +42,8 @@ pub type Checkpoints { interval: Int, saved: List<Cluster> }
 pub spec fn Checkpoints.cover(self, job: Scenario, schedules: [List<Timer>], rounds: Int) -> Bool {
   @interval > 0
     and (@saved.size - 1) * @interval < rounds <= @saved.size * @interval
-    and every index, machine in @saved {
-      machine.schedules == schedules and machine.is_before(job, index * @interval)
+    and every index, cluster in @saved {
+      cluster.schedules == schedules and cluster.is_before(job, index * @interval)
     }
 }
 
@@ -56,8 +56,8 @@ pub fn Checkpoints.new(job: Scenario) -> Checkpoints {
 }
 
 // Call this before each round.
-pub fn Checkpoints.offer(edit self, round: Int, machine: Cluster) {
-  if round % @interval == 0 { @saved.push(machine) }
+pub fn Checkpoints.offer(edit self, round: Int, cluster: Cluster) {
+  if round % @interval == 0 { @saved.push(cluster) }
 }
 
 pub fn Checkpoints.trace(
@@ -102,15 +102,15 @@ fn Checkpoints.follow_back(
     invariant is_chain_from(job, schedules, nodes, index * @interval)
       and nodes[last_round] == last_node
 
-    var machine = @saved.remove(index)
+    var cluster = @saved.remove(index)
     first = index * @interval
     end = min(first + @interval, last_round)
     for round in first..end {
-      invariant machine.schedules == schedules and machine.is_before(job, round)
+      invariant cluster.schedules == schedules and cluster.is_before(job, round)
       invariant arrivals == joined_arrivals(job, schedules, first, round)
 
-      machine.run_round(job.stage_of(round), _ => {})
-      arrivals.extend(machine.arrivals)
+      cluster.run_round(job.stage_of(round), _ => {})
+      arrivals.extend(cluster.arrivals)
     }
 
     for round in reverse first..end {
@@ -196,40 +196,40 @@ spec fn are_ready(kernels: [Kernel], schedules: [List<Timer>], release: Int) -> 
 
 // Charges each chore for the ticks that it takes after the release. Chores that overlap are charged
 // as if each had its turn in the order that they started.
-fn charge_round(edit node: Kernel, release: Ticks, work: Length, edit charges: [Int]) {
-  proved require node.is_on_schedule(),
-    node.backlog == 0,
-    node.now <= release,
+fn charge_round(edit kernel: Kernel, release: Ticks, work: Length, edit charges: [Int]) {
+  proved require kernel.is_on_schedule(),
+    kernel.backlog == 0,
+    kernel.now <= release,
     every ticks in charges { ticks == 0 }
   claim if succeeds {
-    node.schedule == old node.schedule
-      and node.is_on_schedule()
-      and node.backlog == 0
-      and node.now == timeline.work_end(node.schedule, release, work)
-      and node.now >= release + work
+    kernel.schedule == old kernel.schedule
+      and kernel.is_on_schedule()
+      and kernel.backlog == 0
+      and kernel.now == timeline.work_end(kernel.schedule, release, work)
+      and kernel.now >= release + work
   }
 
   // Each tick by which the work ends late is charged once.
-  claim if succeeds { charges.sum() == node.now - release - work }
+  claim if succeeds { charges.sum() == kernel.now - release - work }
 
   claim if succeeds {
     every ticks in charges { ticks >= 0 }
   }
 
-  while node.timers.next_start < release {
+  while kernel.timers.next_start < release {
     // What's charged so far is the part of the backlog that will outlast the wait.
-    invariant charges.sum() == max(node.now + node.backlog - release, 0)
+    invariant charges.sum() == max(kernel.now + kernel.backlog - release, 0)
 
-    run = node.wait_for_run()
-    overrun = node.now + node.backlog - release
+    run = kernel.wait_for_run()
+    overrun = kernel.now + kernel.backlog - release
     if overrun > 0 { charges[run.chore] += min(run.length, overrun) }
   }
 
-  node.wait_until(release, _ => {})
+  kernel.wait_until(release, _ => {})
 
   // This follows the `end` in Kernel.work, which the invariant can't name.
-  spec var end = release + node.backlog + work
-  node.work(work, run => {
+  spec var end = release + kernel.backlog + work
+  kernel.work(work, run => {
     // Each run puts off the end by just what it's charged.
     invariant charges.sum() == end - release - work
 

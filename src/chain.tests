@@ -64,13 +64,13 @@ test "the chain doesn't depend on how far apart the checkpoints are" (seed: Int)
   var rng = random.new(seed)
   job = samples.scenario(:busy, edit rng)
   plan = windows.plan(job.chores, samples.spacings_up_to(20, edit rng))
-  var machine = Cluster(job, plan)
+  var cluster = Cluster(job, plan)
   var checkpoints = Checkpoints { interval: rng.between(1, 5), saved: [] }
   for round in 0..job.rounds() {
-    checkpoints.offer(round, machine)
-    machine.run_round(job.stage_of(round), _ => {})
+    checkpoints.offer(round, cluster)
+    cluster.run_round(job.stage_of(round), _ => {})
   }
 
-  expect checkpoints.trace(job, machine.last_node(), machine.schedules)
+  expect checkpoints.trace(job, cluster.last_node(), cluster.schedules)
     == outcome.measure(job, plan).chain
 }

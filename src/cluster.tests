@@ -20,7 +20,7 @@ test "jumping between events agrees with going tick by tick" (seed: Int) {
 
   expect job_ticks(job, plan) == end
   expect cluster.kernels.map(
-    each => (Int(each.work_ticks), Int(each.chore_ticks), Int(each.waiting_ticks))
+    kernel => (Int(kernel.work_ticks), Int(kernel.chore_ticks), Int(kernel.waiting_ticks))
   ) == nodes.map(node => (node.work, node.chores, node.waiting))
   expect runs.map(run => (run.start, Int(run.chore), run.due)).sorted()
     == nodes.flat_map(node => node.runs).sorted()
@@ -38,7 +38,7 @@ fn with_one_chore(phase: Ticks?, take clocks: List<Clocks>) -> Scenario {
 }
 
 fn due_times(job: Scenario, plan: Plan) -> List<Int> {
-  Cluster(job, plan).kernels.map(each => each.timers.queue[0].due)
+  Cluster(job, plan).kernels.map(kernel => kernel.timers.queue[0].due)
 }
 
 test "clock errors cover their range, and a later one replaces an earlier" {
@@ -70,7 +70,7 @@ test "a node's clock error and each of its phases are drawn apart" {
 
   kernels = Cluster(job, windows.plan(job.chores, [])).kernels
   due = kernels.map(
-    each => each.timers.queue.sorted_by(timer => timer.duty.id).map(timer => timer.due)
+    kernel => kernel.timers.queue.sorted_by(timer => timer.duty.id).map(timer => timer.due)
   )
   expect Set.of(due).size == 3 * 3 * 3
 }

@@ -29,7 +29,7 @@ fn study(take job: Scenario, fixed_spacings: Spacings?) -> Report {
 
   // The trials that are reported are the ones that were run, and their times are right.
   claim if succeeds and fixed_spacings is none {
-    result.trials == search.try_spacings(result.job)
+    result.trials == search.search_plans(result.job)
       and every trial in result.trials { trial.is_true_of(result.job) }
   }
 
@@ -41,7 +41,7 @@ fn study(take job: Scenario, fixed_spacings: Spacings?) -> Report {
       and result.aligned == outcome.measure(result.job, result.plan)
   }
 
-  trials = if fixed_spacings is none { search.try_spacings(job) } else { List<Trial>() }
+  trials = if fixed_spacings is none { search.search_plans(job) } else { List<Trial>() }
   plan = windows.plan(job.chores, fixed_spacings else search.fastest(trials).spacings)
   (scattered, aligned) = parallel.both_complete(
     () => outcome.measure(job, windows.plan(job.chores, [])),

@@ -63,27 +63,27 @@ pub fn measure(job: Scenario, plan: Plan) -> Outcome {
     result.chain.delays.sum(delay => delay.ticks) == result.job_ticks - job.ideal_ticks()
   }
 
-  var machine = Cluster(job, plan), tallies = List.filled(job.chores.size, Tally {})
+  var cluster = Cluster(job, plan), tallies = List.filled(job.chores.size, Tally {})
   var checkpoints = Checkpoints(job)
-  schedules = machine.schedules
+  schedules = cluster.schedules
   for round in 0..job.rounds() {
-    invariant machine.schedules == schedules and machine.is_before(job, round)
+    invariant cluster.schedules == schedules and cluster.is_before(job, round)
     invariant checkpoints.cover(job, schedules, round)
 
-    checkpoints.offer(round, machine)
-    machine.run_round(job.stage_of(round), run => tallies[run.chore].count(run))
+    checkpoints.offer(round, cluster)
+    cluster.run_round(job.stage_of(round), run => tallies[run.chore].count(run))
   }
 
   proof timeline.work_of_steps(job, job.steps)
-  job_ticks = machine.last_arrival()
-  machine.finish(run => tallies[run.chore].count(run))
-  for kernel in machine.kernels {
+  job_ticks = cluster.last_arrival()
+  cluster.finish(run => tallies[run.chore].count(run))
+  for kernel in cluster.kernels {
     for timer in kernel.timers.queue {
       if timer.due < job_ticks { tallies[timer.duty.id].count_pending(timer) }
     }
   }
 
-  ledgers = machine.kernels.map(kernel => Ledger {
+  ledgers = cluster.kernels.map(kernel => Ledger {
     work: kernel.work_ticks,
     chores: kernel.chore_ticks,
     waiting: kernel.waiting_ticks,
@@ -93,7 +93,7 @@ pub fn measure(job: Scenario, plan: Plan) -> Outcome {
     job_ticks,
     ledgers,
     tallies,
-    chain: checkpoints.trace(job, machine.last_node(), schedules),
+    chain: checkpoints.trace(job, cluster.last_node(), schedules),
   }
 }
 

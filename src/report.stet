@@ -31,7 +31,7 @@ pub fn Report.text(self, detail: Detail) -> Text {
   sections.join("\n")
 }
 
-fn Report.delay_of(self, run: Outcome) -> Int { run.job_ticks - @job.ideal_ticks() }
+fn Report.delay_of(self, outcome: Outcome) -> Int { outcome.job_ticks - @job.ideal_ticks() }
 
 fn Report.summary(self) -> Text {
   recovered = @scattered.job_ticks - @aligned.job_ticks
@@ -50,11 +50,11 @@ fn Report.summary(self) -> Text {
 fn Report.totals(self) -> Text {
   rows: Rows = [
     ["Ticks", "scattered", "aligned"],
-    @compare("job's time", run => run.job_ticks),
-    @compare("job's delay", run => @delay_of(run)),
-    @compare("all nodes' work", run => total(run, ledger => ledger.work)),
-    @compare("all nodes' chores", run => total(run, ledger => ledger.chores)),
-    @compare("all nodes' waiting", run => total(run, ledger => ledger.waiting)),
+    @compare("job's time", outcome => outcome.job_ticks),
+    @compare("job's delay", outcome => @delay_of(outcome)),
+    @compare("all nodes' work", outcome => total(outcome, ledger => ledger.work)),
+    @compare("all nodes' chores", outcome => total(outcome, ledger => ledger.chores)),
+    @compare("all nodes' waiting", outcome => total(outcome, ledger => ledger.waiting)),
   ]
   format_table(rows, [:left, :right, :right])
 }
@@ -63,9 +63,9 @@ fn Report.compare(self, label: Str, ticks: fn(Outcome) -> i128) -> List<Text> {
   [label, ticks(@scattered).text().with_commas(), ticks(@aligned).text().with_commas()]
 }
 
-fn total(run: Outcome, part: fn(Ledger) -> Int) -> i128 {
+fn total(outcome: Outcome, part: fn(Ledger) -> Int) -> i128 {
   var ticks = i128(0)
-  for ledger in run.ledgers { ticks += part(ledger) }
+  for ledger in outcome.ledgers { ticks += part(ledger) }
   ticks
 }
 
@@ -126,14 +126,14 @@ fn Report.blame(self) -> Text {
   var rows: Rows = [["Delay caused by", "scattered", "aligned"]]
   ids = List.filled_by(@job.chores.size, id => (-@scattered.chain.ticks_lost_to(id), id))
   for (_, id) in ids.sorted() {
-    rows.push(@compare(@job.chores[id].name, run => run.chain.ticks_lost_to(id)))
+    rows.push(@compare(@job.chores[id].name, outcome => outcome.chain.ticks_lost_to(id)))
   }
 
   format_table(rows, [:left, :right, :right])
 }
 
-fn Report.chain_section(self, name: Str, run: Outcome, is_whole: Bool) -> Text {
-  all = run.chain.delays
+fn Report.chain_section(self, name: Str, outcome: Outcome, is_whole: Bool) -> Text {
+  all = outcome.chain.delays
   if all.is_empty() { return "No chore delayed the {name} job.\n" }
 
   var shown: List<Delay> = copy all
@@ -146,7 +146,7 @@ fn Report.chain_section(self, name: Str, run: Outcome, is_whole: Bool) -> Text {
   var rows: Rows = [["Step", "chore", "ticks", "its node > the nodes that waited in turn"]]
   for delay in shown {
     step = delay.round / @job.stages.size + 1
-    route = describe_route(run.chain.route(delay), is_whole)
+    route = describe_route(outcome.chain.route(delay), is_whole)
     rows.push([step.with_commas(), @job.chores[delay.chore].name, delay.ticks.with_commas(), route])
   }
 
@@ -172,10 +172,10 @@ fn Report.ledgers(self) -> Text {
   format_table(rows, [:right, :left, :right, :right, :right, :right])
 }
 
-fn ledger_row(node: Int, name: Str, run: Outcome) -> List<Text> {
-  ledger = run.ledgers[node]
+fn ledger_row(node: Int, name: Str, outcome: Outcome) -> List<Text> {
+  ledger = outcome.ledgers[node]
   var row: List<Text> = ["{node}", name]
-  for ticks in [ledger.work, ledger.chores, ledger.waiting, run.job_ticks] {
+  for ticks in [ledger.work, ledger.chores, ledger.waiting, outcome.job_ticks] {
     row.push(ticks.with_commas())
   }
 

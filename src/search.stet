@@ -18,7 +18,7 @@ pub spec fn Trial.is_true_of(self, job: Scenario) -> Bool {
 }
 
 // Returns the trials in the order tried. The first has no windows.
-pub fn try_spacings(job: Scenario) -> List<Trial> {
+pub fn search_plans(job: Scenario) -> List<Trial> {
   claim if succeeds { result.size > 0 and result[0].spacings.is_empty() }
   claim if succeeds {
     every trial in result { trial.is_true_of(job) }
@@ -29,13 +29,13 @@ pub fn try_spacings(job: Scenario) -> List<Trial> {
 
   suggested = suggested_spacings(job.chores)
   no_windows: Spacings = []
-  var trials = try_plans(job, [no_windows] + extensions(no_windows, suggested))
+  var trials = time_plans(job, [no_windows] + extensions(no_windows, suggested))
   for size in 1..max_spacings {
     invariant has_no_repeats(trials) and every trial in trials { trial.spacings.size <= size }
 
     best = fastest(trials).spacings
     if best.size < size { break }  // No plan of this size gained anything.
-    trials.append(try_plans(job, extensions(best, suggested)))
+    trials.append(time_plans(job, extensions(best, suggested)))
   }
 
   trials
@@ -68,7 +68,7 @@ fn extensions(spacings: Spacings, suggested: [Length]) -> List<Spacings> {
   plans
 }
 
-fn try_plans(job: Scenario, plans: [Spacings]) -> List<Trial> {
+fn time_plans(job: Scenario, plans: [Spacings]) -> List<Trial> {
   claim if succeeds {
     result.size == plans.size
       and every i, trial in result { trial.spacings == plans[i] and trial.is_true_of(job) }
@@ -89,14 +89,14 @@ pub fn fastest(trials: [Trial]) -> Trial {
 
 // They're in rising order, with no repeats.
 fn suggested_spacings(chores: [Chore]) -> List<Length> {
-  var spacings = chores.filter_map(chore => widest_spacing(chore)).sorted()
+  var spacings = chores.filter_map(chore => spacing_suggested_by(chore)).sorted()
   spacings.dedup()
   spacings
 }
 
 // A chore could also take one tick more than its allowance, but that would seldom divide the other
 // chores' allowances.
-fn widest_spacing(chore: Chore) -> Length? {
+fn spacing_suggested_by(chore: Chore) -> Length? {
   spacing = if chore.allowance >= chore.period - 1 { chore.period } else { chore.allowance }
   if spacing >= chore.length { spacing } else { none }
 }

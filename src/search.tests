@@ -4,7 +4,7 @@ import ./parser
 import ./samples
 
 fn trials_of(lines: Str) -> List<Trial> {
-  try_spacings(parser.parse("nodes 50\nsteps 100\nwork 10 wait all\n{lines}"))
+  search_plans(parser.parse("nodes 50\nsteps 100\nwork 10 wait all\n{lines}"))
 }
 
 test "each chore that could fit a window suggests one spacing" {
@@ -50,7 +50,7 @@ test "the search stops if no windows wins" {
 test "the plans that are tried and chosen are the model's" (seed: Int) {
   var rng = random.new(seed)
   job = samples.many_allowances(edit rng)
-  trials = try_spacings(job)
+  trials = search_plans(job)
   expected = model.search(job)
   expect trials.map(trial => (trial.spacings.map(spacing => Int(spacing)), Int(trial.job_ticks)))
     == expected.tried

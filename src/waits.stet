@@ -18,8 +18,8 @@ pub fn Wait.grid(sizes: [NodeCount], wraps: Bool) -> Wait {
   for size in sizes {
     last_layer = stride * (size - 1)
     for base in 0..nodes by stride * size {
-      if size > 1 { join(edit bands, base, base + stride, last_layer) }
-      if size > 2 and wraps { join(edit bands, base, base + last_layer, stride) }
+      if size > 1 { link_both_ways(edit bands, base, base + stride, last_layer) }
+      if size > 2 and wraps { link_both_ways(edit bands, base, base + last_layer, stride) }
     }
 
     stride *= size
@@ -28,7 +28,7 @@ pub fn Wait.grid(sizes: [NodeCount], wraps: Bool) -> Wait {
   :bands(bands)
 }
 
-fn join(edit bands: List<Band>, a: Int, b: Int, count: Int) {
+fn link_both_ways(edit bands: List<Band>, a: Int, b: Int, count: Int) {
   bands.push(Band { waiter: u32(a), awaited: u32(b), count: u32(count) })
   bands.push(Band { waiter: u32(b), awaited: u32(a), count: u32(count) })
 }
