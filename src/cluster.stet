@@ -152,6 +152,8 @@ pub fn Cluster.run_round(edit self, stage: Stage, on_start: fn(Run)) {
     kernel.works_undisturbed(@releases[node], stage.work)
   }
 
+  // On a large cluster, these nodes' timers have left the processor's cache. Asking for them all
+  // first lets the loads overlap, which saves about a third of the time on 64,000 nodes.
   for node in @interrupted[..count] { @kernels[node].timers.queue.prefetch(0) }
   for done, node in @interrupted[..count] {
     invariant every at in done..count { @kernels[listed[at]] == (old @kernels)[listed[at]] }

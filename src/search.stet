@@ -17,7 +17,7 @@ pub spec fn Trial.is_true_of(self, job: Scenario) -> Bool {
   timeline.ends_at(job, Cluster(job, windows.plan(job.chores, @spacings)).schedules, @job_ticks)
 }
 
-// Returns the trials in the order tried. The first has no windows.
+// Runs the whole search, and returns its trials in the order tried. The first has no windows.
 pub fn search_plans(job: Scenario) -> List<Trial> {
   claim if succeeds { result.size > 0 and result[0].spacings.is_empty() }
   claim if succeeds {
@@ -62,6 +62,7 @@ fn extensions(spacings: Spacings, suggested: [Length]) -> List<Spacings> {
       every spacing in plan { spacings.has(spacing) or suggested[..done].has(spacing) }
     }
 
+    // allow(slow-guard): it checks at most four spacings, once for each plan that's simulated
     if not spacings.has(added) { plans.push((spacings + [added]).sorted()) }
   }
 

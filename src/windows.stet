@@ -22,7 +22,7 @@ pub type Spacings = List<Length>
 // of the windows that open every `spacing`.
 pub data Slot {
   spacing: Length,
-  stride: Length,
+  stride: Length,  // the ticks between the windows that it uses, which the report calls "every"
   offset: Ticks,
   leader: Size? = none,  // the chore whose windows these are, if it has joined one
 }
