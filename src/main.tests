@@ -1,8 +1,6 @@
 // These tests run the real main on a simulated machine.
-import random
 import server/scenarios { CommandResult, run_command, write_file }
-import ./model
-import ./samples
+import ./report { rows_after }
 
 const line_scenario: [u8] = embed "../examples/line.txt"
 const line_report: [u8] = embed "../test/line.out"
@@ -292,14 +290,6 @@ test "several clock lines may replace all of a default between them" with scenar
   with_tool(() => expect_report("clocks.txt", "--chain --nodes --chain", "clocks.out"))
 }
 
-// The words of each row of the table that follows a line, or nothing if there's no such line.
-fn rows_after(heading: Str, output: Str) -> List<Text> {
-  lines = output.lines()
-  at = lines.find_where(line => line.contains(heading)) else return []
-  rest = lines[at + 1..]
-  rest[..rest.find("") else rest.size].map(line => line.replace(",", "").words().list().join(" "))
-}
-
 test "a run that's postponed past the job's end has used some of its allowance" with scenarios {
   // It's due at tick 1, the job ends at 100, and its slot comes at 1,000.
   input = """
@@ -312,136 +302,4 @@ test "a run that's postponed past the job's end has used some of its allowance" 
     expect rows_after("most used", run_command("-", input: input).stdout)
       == ["flush 999 999 0 1 slot at +0 every 1000"]
   })
-}
-
-fn model_chain_rows(job: Scenario, nodes: [model.Node]) -> List<Text> {
-  path = model.chain(job, nodes)
-  delays = model.delays(job, nodes)
-  var rows = List<Text>()
-  for (round, chore, ticks) in delays {
-    last_round =
-      delays.map(delay => delay.0).first_where(other => other > round) else (path.size - 1)
-    var route = "{path[round]}"
-    for later in round + 1..=last_round {
-      if path[later] != path[later - 1] { route.add(" > {path[later]}") }
-    }
-
-    rows.push("{round / job.stages.size + 1} {job.chores[chore].name} {ticks} {route}")
-  }
-
-  rows
-}
-
-// The width and the spacing of each window that holds a slot, smallest spacing first.
-fn model_windows(job: Scenario, spacings: [Int]) -> List<(Int, Int)> {
-  var widths = Map<Int, Int>()
-  for id, choice in model.lay_out(job.chores, job.nodes, spacings) {
-    slot = choice else continue
-    edit width = widths.get_or_insert(slot.spacing, 0)
-    width = max(width, slot.offset + job.chores[id].length)
-  }
-
-  widths.map((spacing, width) => (width, spacing)).sorted_by(window => window.1)
-}
-
-fn model_schedule_rows(job: Scenario, spacings: [Int]) -> List<Text> {
-  (end, nodes) = model.run(job, spacings)
-  slots = model.lay_out(job.chores, job.nodes, spacings)
-  has_several = model_windows(job, spacings).size >= 2
-  var rows = List<Text>()
-  for id, tally in model.tallies(job, spacings, end, nodes) {
-    chore = job.chores[id]
-    counts = "{tally.longest_postponement} {tally.started} {tally.pending}"
-    schedule = if slots[id] is some(slot) {
-      named = if has_several { " (spacing {slot.spacing})" } else { "" }
-      ending = if slot.has_joined and chore.leader is some(leader) {
-        " with {job.chores[leader].name}"
-      } else {
-        ""
-      }
-
-      "slot at +{slot.offset} every {slot.stride}{named}{ending}"
-    } else {
-      "its own"
-    }
-
-    rows.push("{chore.name} {chore.allowance} {counts} {schedule}")
-  }
-
-  rows
-}
-
-const every_detail = Detail { whole_chain: true, every_node: true }
-
-test "the report prints the model's numbers, under the plan that the model chooses" (seed: Int) {
-  var rng = random.new(seed)
-  job = samples.scenario(each(samples.Shape.all), edit rng)
-  output = study(job, none).text(every_detail)
-
-  model.Search { tried, chosen } = model.search(job)
-  if tried.size > 1 {
-    expect rows_after("Window spacing", output) == List.filled_by(tried.size, i => {
-      (spacings, time) = tried[i]
-      label = if i == 0 { "no windows" } else { spacings.map(spacing => "{spacing}").join(" + ") }
-      "{label} {time}{if i == chosen { " chosen" } else { "" }}"
-    })
-  }
-
-  expect_model_numbers(output, job, tried[chosen].0)
-}
-
-test "giving the chosen spacings in any order prints the same report, less their table" (
-  seed: Int,
-) {
-  var rng = random.new(seed)
-  job = if each(true, false) {
-    samples.many_allowances(edit rng)
-  } else {
-    samples.scenario(:busy, edit rng)
-  }
-
-  searched = study(job, none)
-  var given = searched.plan.spacings.map(spacing => "{spacing}")
-  if given.is_empty() { return }
-
-  rng.shuffle(edit given)
-  sections = searched.text(every_detail).split_text("\n\n").list()
-  expect study(job, parser.parse_spacings(given.join("+"))).text(every_detail)
-    == sections.filter(section => not section.contains("Window spacing")).join("\n\n")
-}
-
-test "the report prints the model's numbers, under any spacings that it's given" (seed: Int) {
-  var rng = random.new(seed)
-  job = samples.scenario(:busy, edit rng)
-  spacings = samples.spacings_up_to(30, edit rng)
-  expect_model_numbers(study(job, spacings).text(every_detail), job, spacings)
-}
-
-fn expect_model_numbers(output: Str, job: Scenario, spacings: [Int]) {
-  expect output.lines().filter(line => line.starts_with("A window")).join("\n")
-    == model_windows(job, spacings)
-      .map(
-        ((
-          width,
-          spacing,
-        )) => "A window of {width.with_noun("tick", "ticks")} opens every {spacing}."
-      )
-      .join("\n")
-
-  // The reason for a chore's own schedule follows a colon.
-  expect rows_after("most used", output).map(row => "{row.cut(':').0}")
-    == model_schedule_rows(job, spacings)
-
-  ledger_rows = rows_after("elapsed", output)
-  expect ledger_rows.size == 2 * job.nodes
-  for column, name in ["scattered", "aligned"] {
-    (end, nodes) = model.run(job, if column == 0 { [] } else { spacings })
-    for id, node in nodes {
-      expect ledger_rows[2 * id + column]
-        == "{id} {name} {node.work} {node.chores} {node.waiting} {end}"
-    }
-
-    chain_rows = rows_after("The {name} job's chain", output)
-    expect chain_rows[min(1, chain_rows.size)..] == model_chain_rows(job, nodes)
-  }
 }
