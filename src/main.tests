@@ -5,6 +5,7 @@ import ./report { rows_after }
 
 const cases = embed "../test/cases/"
 const examples = embed "../examples/"
+const readme: [u8] = embed "../README.md"
 
 pub fn with_tool(scene: fn()) { scenarios.run(main, autostart: false, scene) }
 
@@ -24,6 +25,21 @@ fn expect_report(scenario: Str, options: Str, expected: Str) {
 
 test "the whole report on a small example" with scenarios {
   with_tool(() => expect_report("line.txt", "--nodes", "line.out"))
+}
+
+// As a block of code in Markdown.
+fn indented(text: Str) -> Text {
+  text.lines().map(line => if line.is_empty() { "" } else { "    {line}" }).join("\n")
+}
+
+test "README.md's first run is just as it's shown" with scenarios {
+  shown = readme.utf8_lossy()
+  with_tool(() => {
+    write_file("examples/line.txt", case_file("line.txt"))
+    printed = run_command("examples/line.txt").stdout
+    expect shown.contains("examples/line.txt:\n\n{indented(case_file("line.txt"))}\n\n")
+    expect shown.contains("this report:\n\n{indented(printed)}\n\nIn the scattered job")
+  })
 }
 
 test "a scenario is read from a file in a folder, whose lines end in CR LF" with scenarios {

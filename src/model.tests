@@ -1,5 +1,5 @@
 // A slow and plain simulator, which moves all nodes forward together, one tick at a time. It's
-// written from NOTES.md, and calls none of the code that it checks.
+// written from README.md and NOTES.md, and calls none of the code that it checks.
 import random
 import ./chores { Chore }
 import ./scenario { Scenario }
