@@ -30,10 +30,5 @@ pub fn NodeRange.covers(self, other: NodeRange) -> Bool {
 pub fn NodeRange.overlaps(self, other: NodeRange) -> Bool {
   claim result == any node: u32 { @has(node) and other.has(node) }
 
-  spec first: u32 = max(@first, other.first)
-  prove if @has(first) and other.has(first) {
-    any node: u32 { @has(node) and other.has(node) }
-  }
-
   @first <= other.last and other.first <= @last
 }
