@@ -37,6 +37,6 @@ README.md gives most of the rules, and these are the rest.
 ### Refusals
 - On a `chore` line, `phase`, `on` and `with` come in that order, once each. The refusal says so if the first leftover word is one of them. A `with` that names no earlier chore is refused too.
 - A `clock` line that has a mistake of its own, such as a leftover word, is refused for that, and not for replacing an earlier line.
-- A scenario is refused if its chores take all of some node's time, with each share rounded up to a multiple of 2^-64.
+- A scenario is refused if its chores take all of some node's time, with each share rounded up to a multiple of 2^-64. The refusal names the first node of the earliest chore whose range begins on such a node.
 - It's also refused if the job would pass 10^18 ticks under any plan that's tried, even if it would end in time with no windows. `--spacing` is the way around that. That limit and the one of 2^32 - 1 nodes come from how the numbers are stored.
 - No scenario is refused for its size, so one with too many nodes or steps runs out of memory.

@@ -169,6 +169,11 @@ test "a job with no chores, whose totals pass 64 bits" with scenarios {
   with_tool(() => expect_report("totals.txt", "", "totals.out"))
 }
 
+test "chores may take most of each node's time" with scenarios {
+  name = each("busy-racks", "nearly-full")
+  with_tool(() => expect_report("{name}.txt", "", "{name}.out"))
+}
+
 test "several clock lines may replace all of a default between them" with scenarios {
   with_tool(() => expect_report("clocks.txt", "--chain --nodes --chain", "clocks.out"))
 }

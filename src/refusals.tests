@@ -57,7 +57,7 @@ test "a second --spacing is a bad option" with scenarios {
 }
 
 test "a node whose chores take all of its time is named" with scenarios {
-  input = """
+  thirds = """
     nodes 8
     steps 2
     work 10 wait all
@@ -65,9 +65,34 @@ test "a node whose chores take all of its time is named" with scenarios {
     chore flush period 30 length 10 allowance 5 on 2-5
     chore scrub period 60 length 20 allowance 5 on 5-7
     """
+  hog = """
+    nodes 4
+    steps 2
+    work 5 wait all
+    chore c0 period 100 length 1 allowance 10 phase 0
+    chore c1 period 100 length 1 allowance 10 phase 5
+    chore hog period 10 length 10 allowance 0 phase 0 on 3-3
+    """
+  everywhere = """
+    nodes 4
+    steps 2
+    work 5 wait all
+    chore timer period 2 length 1 allowance 0 phase 0
+    chore flush period 4 length 1 allowance 3 phase 1
+    chore scrub period 4 length 1 allowance 3 phase 2
+    """
+  two_racks = """
+    nodes 8
+    steps 2
+    work 5 wait all
+    chore timer period 2 length 1 allowance 0 phase 0
+    chore flush period 10 length 5 allowance 9 phase 1 on 5-6
+    chore scrub period 10 length 5 allowance 9 phase 2 on 2-3
+    """
+  (input, node) = each((thirds, 5), (hog, 3), (everywhere, 0), (two_racks, 5))
   with_tool(() => {
     expect run_command("-", input: input)
-      == failure(1, "the chores on node 5 leave no time for work")
+      == failure(1, "the chores on node {node} leave no time for work")
   })
 }
 
