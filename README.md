@@ -200,6 +200,7 @@ Other tests cover:
 - reading the scenario, refusing one that's overloaded or too long, and the rest of the report
 - whole reports on small scenarios, including the one shown here and one that fixes what a seed draws
 - that the built program's time grows no faster than about chores squared, from 4,000 to 16,000 of them, and that it reads 64,000 `clock` lines
+- that finding an overloaded node among 16,000 chores takes less time than reading them, whether their ranges are the same, separate, nested or partly overlapping
 - the delay that `with` saves in the built program on 4,096 nodes
 - the sums in the built program's report on 8,000 nodes, and that giving its chosen spacings prints it again
 

@@ -11,36 +11,50 @@ pub data Chore {
   leader: Size? = none,  // the position of an earlier chore, whose windows it's to join
 }
 
-// Returns a node whose chores take all of its time, so that a job would never finish there.
-pub fn overloaded_node(chores: [Chore]) -> Int? {
-  // Dividing in 128 bits is slow, so it's done once for each chore, and not again for each node.
-  loads = chores.map(chore => chore.load())
+// All of a node's time. A node's load is the sum of its chores' shares of this.
+const full_share = i128(1 << 32) * (1 << 32)
 
-  // A node's total only rises where some chore's range begins.
+// Returns a node whose chores take all of its time, so that a job would never finish there. It's
+// the first node of the earliest chore that begins on such a node.
+pub fn overloaded_node(chores: [Chore]) -> Int? {
+  // One pass along the nodes finds the loads. Adding up each one afresh would take time for chores
+  // squared, which test/overload.sh rules out.
+  loads = running_totals(load_changes(chores))
+
+  // The load only rises where some chore's range begins.
   for chore in chores {
     node = Int(chore.nodes.first)
-    if fill_a_node(loads.filter(load => load.nodes.has(node))) { return node }
+    if loads[node] >= full_share { return node }
   }
 
   none
 }
 
-const full_share = i128(1 << 32) * (1 << 32)
+// From this node on, the load is greater by `share`, which is negative after a range ends.
+data LoadChange { node: Int, share: i128 }
 
-// How much of each of these nodes' time a chore takes, out of `full_share`.
-data Load { nodes: NodeRange, share: i128 }
-
-// The share is rounded up, so that three thirds fill a node.
-fn Chore.load(self) -> Load {
-  Load { nodes: @nodes, share: (full_share * @length + @period - 1) / @period }
-}
-
-fn fill_a_node(loads: [Load]) -> Bool {
-  var total = i128(0)
-  for load in loads {
-    total += load.share
-    if total >= full_share { return true }
+// They're in order of their nodes.
+fn load_changes(chores: [Chore]) -> List<LoadChange> {
+  var changes = List<LoadChange>()
+  for chore in chores {
+    changes.push(LoadChange { node: chore.nodes.first, share: chore.share() })
+    changes.push(LoadChange { node: chore.nodes.last + 1, share: -chore.share() })
   }
 
-  false
+  changes.sorted_by(change => change.node)
 }
+
+// The load on each node that has a change. If a node has several, the last total is the one kept.
+fn running_totals(changes: [LoadChange]) -> Map<Int, i128> {
+  var total = i128(0), totals = Map<Int, i128>()
+  for change in changes {
+    total += change.share
+    totals[change.node] = total
+  }
+
+  totals
+}
+
+// How much of each of its nodes' time a chore takes, out of `full_share`. It's rounded up, so that
+// three thirds fill a node. It's at most all of the time, so that any sum of them fits in 128 bits.
+fn Chore.share(self) -> i128 { (full_share * min(@length, @period) + @period - 1) / @period }
