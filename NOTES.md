@@ -14,6 +14,7 @@ None.
 8. A chore that's shown with its leader has its slot in exactly the windows that the leader's slot is in.
 9. Under a given plan, `with` never moves the leader, or any chore on an earlier line.
 10. In a scenario that's accepted, no `clock` line covers every node of an earlier one, and a scenario with no such pair is never refused for that.
+11. A scenario is refused for overload exactly when its chores take all of some node's time, with each share rounded up to a multiple of 2^-64, and the node that's named is such a node.
 
 ## Other rules
 README.md gives most of the rules, and these are the rest.
@@ -37,6 +38,6 @@ README.md gives most of the rules, and these are the rest.
 ### Refusals
 - On a `chore` line, `phase`, `on` and `with` come in that order, once each. The refusal says so if the first leftover word is one of them. A `with` that names no earlier chore is refused too.
 - A `clock` line that has a mistake of its own, such as a leftover word, is refused for that, and not for replacing an earlier line.
-- A scenario is refused if its chores take all of some node's time, with each share rounded up to a multiple of 2^-64. The refusal names the first node of the earliest chore whose range begins on such a node.
-- It's also refused if the job would pass 10^18 ticks under any plan that's tried, even if it would end in time with no windows. `--spacing` is the way around that. That limit and the one of 2^32 - 1 nodes come from how the numbers are stored.
+- A refusal for overload names the first node of the earliest chore whose range begins on an overloaded node.
+- A scenario is refused if the job would pass 10^18 ticks under any plan that's tried, even if it would end in time with no windows. `--spacing` is the way around that. That limit and the one of 2^32 - 1 nodes come from how the numbers are stored.
 - No scenario is refused for its size, so one with too many nodes or steps runs out of memory.

@@ -180,8 +180,9 @@ The simulator jumps between events. It's proved to give the same job time, and t
 8. A chore joins its leader if and only if it can. It then has the leader's spacing and "every", and the earliest free slot there. A chore that doesn't join is placed by rule 2, in the room that earlier chores have left.
 9. Under a given plan, a chore's slot, or its lack of one, depends only on its own line and earlier ones. So `with` can't move an earlier chore there. It can move or crowd out a later one, and if the command chooses the plan, `with` may change that choice and so move any chore.
 10. In a scenario that's accepted, no `clock` line covers every node of an earlier one, and the check for this refuses no other line. Reading a line's nodes, and the line numbers in the message, are only tested.
+11. The check for overload finds a node if and only if some node's chores take all of its time, and it finds such a node. Each chore's share of the time is rounded up to a multiple of 2^-64. Which of several nodes it finds, and that the scenario is then refused with that node's number, are only tested.
 
-The proofs cover a simulation that finishes, and not one that's refused, panics or runs out of memory. Apart from rule 10, they don't cover reading the input or printing the report. So it's only tested that `on` picks the right nodes, that `with` finds the right chore, that a grid, torus or ring gives the right neighbors, and that the report shows and totals the right numbers.
+The proofs cover a simulation that finishes, and not one that's refused, panics or runs out of memory. Apart from rules 10 and 11, they don't cover reading the input or printing the report. So it's only tested that `on` picks the right nodes, that `with` finds the right chore, that a grid, torus or ring gives the right neighbors, and that the report shows and totals the right numbers.
 
 ## What's only tested
 
